@@ -1,0 +1,15 @@
+# Notes
+
+## Open questions
+- **What is "exactly proportional" once a bitplane is dropped?** Both can't hold for the requested level, so lit ticks are then exactly proportional to the level with its dropped bits cleared.
+- **May one shade's bitplanes be spread over several segments?** Here they aren't: a segment shows all the planes that are kept, or none. Spreading would keep more planes on a fast wheel, but a sprite that moved between segments would have its shades torn apart.
+- **Should a color with more of the wheel be brighter?** Here it isn't. All three colors get the same planes and the same ticks for a level, so gray stays gray, and spare time is dark.
+- **Are there white, yellow or cyan segments?** Here there are only red, green and blue.
+
+## Rules that must always hold
+1. In a still picture, each pixel's lit ticks are exactly proportional to its level, in each color.
+2. No mirror is lit while a spoke passes, or for one color while another's filter is in the light.
+3. No bitplane is shown before it has had time to load.
+4. A bitplane is dropped only when time runs short, and the least significant goes first.
+5. The mirrors show exactly the scene that was asked for: transposition loses and moves no bit.
+6. An eye gets each tick of light once, at the place where it was looking during that tick.
