@@ -1,0 +1,39 @@
+// One letter for each tick of a frame, with a bar for a spoke.
+fn timeline(wheel: Wheel) -> Text {
+  var text = ""
+  for tick in 0..wheel.frame_ticks {
+    text.add(if wheel.color_at(tick) is some(color) { color.name[..1] } else { "|" })
+  }
+
+  text
+}
+
+test "a spoke follows each filter, on every turn" {
+  expect timeline(Wheel.rgb(3, 1, turns: 2)) == "rrr|ggg|bbb|rrr|ggg|bbb|"
+}
+
+test "segments may be unequal, repeat a color, or have no spoke or no filter" {
+  wheel = Wheel.new([
+    Segment { color: :blue, ticks: 1, spoke_ticks: 2 },
+    Segment { color: :red, ticks: 4, spoke_ticks: 0 },
+    Segment { color: :green, ticks: 2, spoke_ticks: 1 },
+    Segment { color: :blue, ticks: 0, spoke_ticks: 2 },
+    Segment { color: :red, ticks: 1, spoke_ticks: 0 },
+  ])
+
+  expect timeline(wheel) == "b||rrrrgg|||r"
+  expect wheel.color_at(each(-1, 13)) is none
+}
+
+test "a wheel has to turn, and to have every color" {
+  expect Wheel.rgb(3, 1, turns: each(0, -1)) fails :no_turns
+  expect Wheel.new([]) fails :missing_color(:red)
+  expect Wheel.rgb(0, 1) fails :missing_color(:red)
+  expect Wheel.new([Segment { color: :red, ticks: 9, spoke_ticks: 1 }]) fails :missing_color(:green)
+}
+
+test "a frame's ticks have to fit in 32 bits" {
+  expect Wheel.rgb(max_frame_ticks / 3, 0).frame_ticks == max_frame_ticks
+  expect Wheel.rgb(max_frame_ticks / 3, 1) fails :frame_too_long
+  expect Wheel.rgb(1, 0, turns: Int.max_value()) fails :frame_too_long
+}
