@@ -1,0 +1,108 @@
+// Fits one picture's bitplanes into one window of the wheel.
+//
+// The next plane loads under the mirrors while they show the last one, or while they're dark. So
+// a long flash hides a load, and a short one is followed by darkness until the load is done. The
+// planes go from longest to shortest, so that the longest wait comes last, where a spoke hides it:
+//
+//   filter   rrrrrrrrrrrrrrrr||gggggggg     four planes, with a load of 3 ticks
+//   plane    77777777666655.4..77777777
+
+import ./wheel { Ticks, Window }
+
+pub const level_bits = 8
+
+// A binary digit of a level. 0 is the least significant.
+pub type Bit = Int where 0 <= it < level_bits
+
+// How many bitplanes are shown. They're always the most significant ones.
+pub type Depth = Int where 1 <= it <= level_bits
+
+// From `start`, and for `ticks`, each mirror is lit if its level has this bit set.
+pub data Flash { bit: Bit, start: Ticks, ticks: Ticks }
+
+// What the mirrors do during one window. The last flash takes `unit` ticks, and each other one
+// takes twice as long as the next. A window that stays dark has no flashes, and a unit of 0.
+pub data Pass { window: Window, unit: Ticks, flashes: List<Flash> }
+
+// Whether the last flash ends before the spoke, and the next window's first plane is loaded in
+// time.
+pub fn fits(window: Window, load_ticks: Ticks, depth: Depth, unit: Ticks) -> Bool {
+  claim result == has_time(window, load_ticks, depth, unit)
+
+  var last_start: Int = window.start
+  for place in 1..depth {
+    invariant last_start == window.start + lead_ticks(load_ticks, place, unit)
+
+    last_start += max(unit << place, load_ticks)
+  }
+
+  last_start + unit <= window.end and last_start + load_ticks <= window.spoke_end
+}
+
+// Returns the longest unit that fits in the window, or 0 if none does.
+pub fn longest_unit(window: Window, load_ticks: Ticks, depth: Depth) -> Ticks {
+  claim result == 0 or has_time(window, load_ticks, depth, result)
+  claim not has_time(window, load_ticks, depth, result + 1)
+
+  var low: Ticks = 0, high: Ticks = window.end - window.start
+  while low < high {
+    invariant low <= high and (low == 0 or has_time(window, load_ticks, depth, low))
+    invariant not has_time(window, load_ticks, depth, high + 1)
+
+    middle = (low + high + 1) / 2
+    if fits(window, load_ticks, depth, middle) { low = middle } else { high = middle - 1 }
+  }
+
+  low
+}
+
+pub fn lay_out(window: Window, load_ticks: Ticks, depth: Depth, unit: Ticks) -> Pass {
+  require unit == 0 or fits(window, load_ticks, depth, unit)
+  claim result.window == window and result.unit == unit
+  claim is_on_time(result, load_ticks)
+  claim is_binary(result, depth)
+
+  if unit == 0 { return Pass { window, unit, flashes: [] } }
+
+  var flashes = List<Flash>(), start: Int = window.start
+  for done in 0..depth {
+    ticks = unit << (depth - 1 - done)
+    flashes.push(Flash { bit: level_bits - 1 - done, start, ticks })
+    start += max(ticks, load_ticks)
+  }
+
+  Pass { window, unit, flashes }
+}
+
+// The time from the start of the first of `depth` flashes to the start of the last.
+spec fn lead_ticks(load_ticks: Int, depth: Int, unit: Int) -> Int {
+  if depth <= 1 { return 0 }
+  lead_ticks(load_ticks, depth - 1, unit) + max(unit << (depth - 1), load_ticks)
+}
+
+pub spec fn has_time(window: Window, load_ticks: Int, depth: Int, unit: Int) -> Bool {
+  last_start = window.start + lead_ticks(load_ticks, depth, unit)
+  last_start + unit <= window.end and last_start + load_ticks <= window.spoke_end
+}
+
+// Whether each flash is under the filter, and leaves the time for a load before whatever is next.
+pub spec fn is_on_time(pass: Pass, load_ticks: Int) -> Bool {
+  every j, flash in pass.flashes {
+    pass.window.start <= flash.start
+      and flash.start + flash.ticks <= pass.window.end
+      and flash.start + load_ticks <= pass.window.spoke_end
+      and every i in 0..j { follows(pass.flashes[i], flash, load_ticks) }
+  }
+}
+
+// Whether `later` starts after `earlier` has ended, and after there's been time to load it.
+pub spec fn follows(earlier: Flash, later: Flash, load_ticks: Int) -> Bool {
+  later.start >= earlier.start + earlier.ticks and later.start >= earlier.start + load_ticks
+}
+
+// Whether the pass is dark, or shows each of the top `depth` planes for its weight in units.
+pub spec fn is_binary(pass: Pass, depth: Int) -> Bool {
+  pass.flashes.size == (if pass.unit == 0 { 0 } else { depth }) and every i, flash in pass.flashes {
+    flash.bit == level_bits - 1 - i and flash.ticks == pass.unit << (depth - 1 - i)
+  }
+}

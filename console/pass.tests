@@ -1,0 +1,31 @@
+fn red_window(ticks: Ticks, spoke_ticks: Ticks) -> Window {
+  Window { color: :red, start: 100, end: 100 + ticks, spoke_end: 100 + ticks + spoke_ticks }
+}
+
+test "a long flash hides the next load, and a short one waits for it" {
+  expect lay_out(red_window(16, 2), 3, 4, 1).flashes == [
+    Flash { bit: 7, start: 100, ticks: 8 },
+    Flash { bit: 6, start: 108, ticks: 4 },
+    Flash { bit: 5, start: 112, ticks: 2 },
+    Flash { bit: 4, start: 115, ticks: 1 },
+  ]
+}
+
+test "a spoke gives time for loading, but not for light" {
+  expect fits(red_window(16, 2), 3, 4, 1)
+  expect not fits(red_window(16, 1), 3, 4, 1)
+  expect fits(red_window(18, 0), 3, 4, 1)
+  expect not fits(red_window(15, 900), 3, 4, 1)
+}
+
+test "with no loading delay, eight planes take 255 units" (ticks: u16, spoke_ticks: u8) {
+  expect longest_unit(red_window(ticks, spoke_ticks), 0, 8) == ticks / 255
+}
+
+test "no longer unit fits" (ticks: u8, spoke_ticks: u8, load_ticks: u8, depth: Depth) {
+  window = red_window(ticks, spoke_ticks)
+  longest = longest_unit(window, load_ticks, depth)
+  for unit in 1..=256 {
+    expect fits(window, load_ticks, depth, unit) == (unit <= longest)
+  }
+}
