@@ -3,7 +3,13 @@
 pub module
 
 import ./console/color
+import ./console/pass
+import ./console/schedule
 import ./console/wheel
+
+pub type Depth = pass.Depth
+
+pub type Bit = pass.Bit
 
 pub type Color = color.Color
 
@@ -12,3 +18,8 @@ pub type Segment = wheel.Segment
 pub type Window = wheel.Window
 pub type Wheel = wheel.Wheel
 pub type WheelError = wheel.WheelError
+
+pub type Flash = pass.Flash
+pub type Pass = pass.Pass
+pub type Schedule = schedule.Schedule
+pub type NoTime = schedule.NoTime

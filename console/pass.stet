@@ -43,6 +43,7 @@ pub fn fits(window: Window, load_ticks: Ticks, depth: Depth, unit: Ticks) -> Boo
 pub fn longest_unit(window: Window, load_ticks: Ticks, depth: Depth) -> Ticks {
   claim result == 0 or has_time(window, load_ticks, depth, result)
   claim not has_time(window, load_ticks, depth, result + 1)
+  claim (result > 0) == has_time(window, load_ticks, depth, 1)
 
   var low: Ticks = 0, high: Ticks = window.end - window.start
   while low < high {
@@ -57,7 +58,7 @@ pub fn longest_unit(window: Window, load_ticks: Ticks, depth: Depth) -> Ticks {
 }
 
 pub fn lay_out(window: Window, load_ticks: Ticks, depth: Depth, unit: Ticks) -> Pass {
-  require unit == 0 or fits(window, load_ticks, depth, unit)
+  proved require unit == 0 or has_time(window, load_ticks, depth, unit)
   claim result.window == window and result.unit == unit
   claim is_on_time(result, load_ticks)
   claim is_binary(result, depth)

@@ -1,0 +1,182 @@
+// Plans a whole frame: how many bitplanes there's time for, and when each one is shown.
+
+import ./color { Color }
+import ./pass { Depth, Pass, has_time, is_binary, is_on_time, lay_out, level_bits, longest_unit }
+import ./wheel { Ticks, Wheel, Window }
+
+// None of this color's segments leaves the time to load even one bitplane.
+pub data NoTime { color: Color }
+
+NoTime is Shown {
+  fn text(self) -> Text {
+    "the wheel is too fast for even one bitplane of {@color.name}"
+  }
+}
+
+// `passes` has a pass for each of the wheel's windows. `unit` is how long each color's least
+// significant remaining plane is shown for, over the whole frame.
+pub type Schedule {
+  pub readonly wheel: Wheel,
+  pub readonly load_ticks: Ticks,
+  pub readonly depth: Depth,
+  pub readonly unit: Ticks,
+  pub readonly passes: List<Pass>,
+}
+  claim @unit >= 1
+  claim @passes.size == @wheel.windows.size
+  claim every i, pass in @passes { pass.window == @wheel.windows[i] }
+  claim every pass in @passes { is_on_time(pass, @load_ticks) and is_binary(pass, @depth) }
+  claim every color: Color { total_unit(@passes, color) == @unit }
+
+// Keeps as many planes as every color has time for, and then makes them as bright as it can.
+// `load_ticks` is how long the mirrors take to load one plane.
+pub fn Schedule.new(take wheel: Wheel, load_ticks: Ticks) -> Schedule fails NoTime {
+  claim succeeds == has_time_for(wheel.windows, load_ticks, 1)
+  claim if succeeds {
+    identical(result.wheel, wheel) and result.load_ticks == load_ticks
+  }
+
+  claim if succeeds {
+    every more in result.depth + 1..=level_bits {
+      not has_time_for(wheel.windows, load_ticks, more)
+    }
+  }
+
+  var depth: Depth = level_bits
+  loop {
+    invariant every more in depth + 1..=level_bits {
+      not has_time_for(wheel.windows, load_ticks, more)
+    }
+
+    decreases depth
+
+    rooms = measure(wheel.windows, load_ticks, depth)
+    color = tightest_color(rooms)
+    unit = capacity(rooms, color)
+    if unit > 0 {
+      return Schedule {
+        wheel,
+        load_ticks,
+        depth,
+        unit,
+        passes: share_out(rooms, load_ticks, depth, unit),
+      }
+    }
+
+    if depth == 1 { fail NoTime { color } }
+    depth -= 1
+  }
+}
+
+// Returns the ticks for which a still pixel is lit in each frame, in a color that it has this level
+// of.
+pub fn Schedule.lit_ticks(self, level: u8) -> Ticks {
+  @unit * (Int(level) >> (level_bits - @depth))
+}
+
+// A window, and the longest unit that it has time for.
+data Room { window: Window, unit: Ticks }
+
+fn measure(windows: [Window], load_ticks: Ticks, depth: Depth) -> List<Room> {
+  claim result.size == windows.size
+  claim every i, room in result { room.window == windows[i] }
+  claim every room in result { is_usable(room, load_ticks, depth) }
+  claim every color: Color {
+    (total_room(result, color) > 0) == can_show(windows, load_ticks, depth, color)
+  }
+
+  var rooms = List<Room>()
+  for done, window in windows {
+    invariant rooms.size == done
+    invariant every i, room in rooms { room.window == windows[i] }
+    invariant every room in rooms { is_usable(room, load_ticks, depth) }
+    invariant every color: Color {
+      (total_room(rooms, color) > 0) == can_show(windows[..done], load_ticks, depth, color)
+    }
+
+    rooms.push(Room { window, unit: longest_unit(window, load_ticks, depth) })
+  }
+
+  rooms
+}
+
+// Returns the longest unit that a color's windows have time for between them.
+fn capacity(rooms: [Room], color: Color) -> Int {
+  claim result == total_room(rooms, color)
+
+  rooms.sum(room => if room.window.color == color { Int(room.unit) } else { 0 })
+}
+
+fn tightest_color(rooms: [Room]) -> Color {
+  claim every color: Color { total_room(rooms, result) <= total_room(rooms, color) }
+
+  var tightest = Color.red
+  for color in [Color.green, Color.blue] {
+    if capacity(rooms, color) < capacity(rooms, tightest) { tightest = color }
+  }
+
+  tightest
+}
+
+// Divides each color's unit among its windows, in proportion to what each has time for. Filling the
+// first windows instead would bunch the light together, and waste a fast wheel.
+fn share_out(rooms: [Room], load_ticks: Ticks, depth: Depth, unit: Ticks) -> List<Pass> {
+  proved require every room in rooms { is_usable(room, load_ticks, depth) }
+  proved require every color: Color { unit <= total_room(rooms, color) }
+  claim result.size == rooms.size
+  claim every i, pass in result { pass.window == rooms[i].window }
+  claim every pass in result { is_on_time(pass, load_ticks) and is_binary(pass, depth) }
+  claim every color: Color { total_unit(result, color) == unit }
+
+  var passes = List<Pass>(), unit_left = [Int(unit); 3]
+  var room_left = [capacity(rooms, :red), capacity(rooms, :green), capacity(rooms, :blue)]
+  for done, room in rooms {
+    invariant passes.size == done
+    invariant every i, pass in passes { pass.window == rooms[i].window }
+    invariant every pass in passes { is_on_time(pass, load_ticks) and is_binary(pass, depth) }
+    invariant every color: Color {
+      total_unit(passes, color) + unit_left[Int(color)] == unit
+        and total_room(rooms[done..], color) == room_left[Int(color)]
+        and 0 <= unit_left[Int(color)] <= room_left[Int(color)]
+    }
+
+    channel = Int(room.window.color)
+    share = fair_share(unit_left[channel], room.unit, room_left[channel])
+    passes.push(lay_out(room.window, load_ticks, depth, share))
+    unit_left[channel] -= share
+    room_left[channel] -= room.unit
+  }
+
+  passes
+}
+
+// Returns the part of `amount` for a place that has `room` out of `all_room`.
+fn fair_share(amount: Int, room: Int, all_room: Int) -> Int {
+  require 0 <= amount <= all_room, 0 <= room <= all_room
+  claim 0 <= result <= min(amount, room) and amount - result <= all_room - room
+
+  if room == 0 { 0 } else { amount * room / all_room }
+}
+
+pub spec fn total_unit(passes: [Pass], color: Color) -> Int {
+  passes.sum(pass => if pass.window.color == color { pass.unit } else { 0 })
+}
+
+spec fn total_room(rooms: [Room], color: Color) -> Int {
+  rooms.sum(room => if room.window.color == color { Int(room.unit) } else { 0 })
+}
+
+spec fn is_usable(room: Room, load_ticks: Int, depth: Int) -> Bool {
+  room.unit == 0 or has_time(room.window, load_ticks, depth, room.unit)
+}
+
+// Whether the color has a window that can show `depth` planes, at the shortest unit that there is.
+spec fn can_show(windows: [Window], load_ticks: Int, depth: Int, color: Color) -> Bool {
+  any window in windows {
+    window.color == color and has_time(window, load_ticks, depth, 1)
+  }
+}
+
+spec fn has_time_for(windows: [Window], load_ticks: Int, depth: Int) -> Bool {
+  every color: Color { can_show(windows, load_ticks, depth, color) }
+}
