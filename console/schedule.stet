@@ -70,9 +70,7 @@ pub fn Schedule.new(take wheel: Wheel, load_ticks: Ticks) -> Schedule fails NoTi
 
 // Returns the ticks for which a still pixel is lit in each frame, in a color that it has this level
 // of.
-pub fn Schedule.lit_ticks(self, level: u8) -> Ticks {
-  @unit * (Int(level) >> (level_bits - @depth))
-}
+pub fn Schedule.lit_ticks(self, level: u8) -> Int { @unit * (Int(level) >> (level_bits - @depth)) }
 
 // A window, and the longest unit that it has time for.
 data Room { window: Window, unit: Ticks }
