@@ -4,6 +4,7 @@ pub module
 
 import ./console/color
 import ./console/pass
+import ./console/picture
 import ./console/schedule
 import ./console/wheel
 
@@ -12,6 +13,10 @@ pub type Depth = pass.Depth
 pub type Bit = pass.Bit
 
 pub type Color = color.Color
+pub type Rgb = color.Rgb
+pub type Side = picture.Side
+pub type Picture = picture.Picture
+pub type WrongSize = picture.WrongSize
 
 pub type Ticks = wheel.Ticks
 pub type Segment = wheel.Segment

@@ -1,0 +1,72 @@
+// Pictures, stored one color after another, since that's how the wheel asks for them.
+
+import ./color { Color, Rgb }
+
+// A width or a height, in pixels. Positions are 32-bit numbers.
+pub type Side = Int where 1 <= it <= 0x7fff_ffff
+
+pub type Picture { pub readonly width: Side, pub readonly height: Side, levels: List<u8> }
+  where levels.size == 3 * height * width
+
+pub data WrongSize { expected: i128, found: Size }
+
+WrongSize is Shown {
+  fn text(self) -> Text {
+    "the picture needs {@expected} bytes, but was given {@found}"
+  }
+}
+
+pub fn Picture.filled(width: Side, height: Side, shade: Rgb) -> Picture {
+  Picture.filled_by(width, height, (_, _) => shade)
+}
+
+// Calls `shade_at(x, y)` for each pixel. (0, 0) is at the top left.
+pub fn Picture.filled_by(width: Side, height: Side, shade_at: fn(Int, Int) -> Rgb) -> Picture {
+  area = width * height
+  var levels = List.filled(3 * area, u8(0))
+  for y in 0..height {
+    for x in 0..width {
+      shade = shade_at(x, y)
+      at = y * width + x
+      levels[at] = shade.red
+      levels[area + at] = shade.green
+      levels[2 * area + at] = shade.blue
+    }
+  }
+
+  Picture { width, height, levels }
+}
+
+// Reads rows from the top down, with three bytes for each pixel: red, green and blue.
+pub fn Picture.from_rgb_bytes(width: Side, height: Side, bytes: [u8]) -> Picture fails WrongSize {
+  expected = 3 * i128(width) * height
+  if bytes.size != expected { fail WrongSize { expected, found: bytes.size } }
+
+  Picture.filled_by(width, height, (x, y) => {
+    pixel = bytes.chunk(y * width + x, 3)
+    Rgb(pixel[0], pixel[1], pixel[2])
+  })
+}
+
+// Returns the bytes that `from_rgb_bytes` reads.
+pub fn Picture.rgb_bytes(self) -> List<u8> {
+  var bytes = List.filled(@levels.size, u8(0))
+  for channel in 0..3 {
+    for at, level in @levels.chunk(channel, @width * @height) { bytes[3 * at + channel] = level }
+  }
+
+  bytes
+}
+
+pub fn Picture.at(self, x: Int, y: Int) -> Rgb {
+  require 0 <= x < @width, 0 <= y < @height
+
+  Rgb(@row(:red, y)[x], @row(:green, y)[x], @row(:blue, y)[x])
+}
+
+// Returns one color's levels along one row.
+pub fn Picture.row(self, color: Color, y: Int) -> [u8] {
+  require 0 <= y < @height
+
+  @levels.chunk(Int(color) * @height + y, @width)
+}
