@@ -3,8 +3,10 @@
 pub module
 
 import ./console/color
+import ./console/motion
 import ./console/pass
 import ./console/picture
+import ./console/scene
 import ./console/schedule
 import ./console/wheel
 
@@ -28,3 +30,7 @@ pub type Flash = pass.Flash
 pub type Pass = pass.Pass
 pub type Schedule = schedule.Schedule
 pub type NoTime = schedule.NoTime
+
+pub type Velocity = motion.Velocity
+pub type Sprite = scene.Sprite
+pub type Scene = scene.Scene
