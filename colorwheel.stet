@@ -3,6 +3,7 @@
 pub module
 
 import ./console/color
+import ./console/frame
 import ./console/motion
 import ./console/pass
 import ./console/picture
@@ -34,3 +35,6 @@ pub type NoTime = schedule.NoTime
 pub type Velocity = motion.Velocity
 pub type Sprite = scene.Sprite
 pub type Scene = scene.Scene
+
+pub type SpriteMotion = frame.SpriteMotion
+pub type Frame = frame.Frame

@@ -24,6 +24,10 @@ pub data Flash { bit: Bit, start: Ticks, ticks: Ticks }
 // takes twice as long as the next. A window that stays dark has no flashes, and a unit of 0.
 pub data Pass { window: Window, unit: Ticks, flashes: List<Flash> }
 
+// Returns the tick at which a white pixel has given half of this pass's light. That's always during
+// the first flash, which is longer than all the others together.
+pub fn Pass.middle(self) -> Ticks { @window.start + @flashes.sum(flash => flash.ticks) / 2 }
+
 // Whether the last flash ends before the spoke, and the next window's first plane is loaded in
 // time.
 pub fn fits(window: Window, load_ticks: Ticks, depth: Depth, unit: Ticks) -> Bool {

@@ -1,0 +1,53 @@
+// A slow console that works a pixel and a tick at a time, and has no bitplanes. It takes the times
+// of the flashes from a Schedule, whose rules are proved.
+
+import colorwheel { Color, Rgb, Scene, Schedule, SpriteMotion }
+
+// At one tick, the mirrors show this bit of this color, with the sprites as they are at
+// `sprite_tick`.
+data Showing { color: Color, bit: Int, sprite_tick: Int }
+
+fn showing_at(schedule: Schedule, motion: SpriteMotion, tick: Int) -> Showing? {
+  for pass in schedule.passes {
+    for flash in pass.flashes {
+      if flash.start <= tick < flash.start + flash.ticks {
+        middle = pass.flashes[0].start + pass.unit * ((1 << schedule.depth) - 1) / 2
+        sprite_tick = if motion is :between_colors { middle } else { 0 }
+        return Showing { color: pass.window.color, bit: flash.bit, sprite_tick }
+      }
+    }
+  }
+
+  none
+}
+
+fn travel(schedule: Schedule, speed: Int, tick: Int) -> Int {
+  (F64(speed * tick) / F64(schedule.wheel.frame_ticks)).round().to_int() else panic("too far")
+}
+
+fn shade_at(schedule: Schedule, scene: Scene, x: Int, y: Int, tick: Int) -> Rgb {
+  for sprite in reverse scene.sprites {
+    column = x - sprite.x - travel(schedule, sprite.velocity.x, tick)
+    row = y - sprite.y - travel(schedule, sprite.velocity.y, tick)
+    if 0 <= column < sprite.picture.width and 0 <= row < sprite.picture.height {
+      shade = sprite.picture.at(column, row)
+      if sprite.transparent != shade { return shade }
+    }
+  }
+
+  scene.background.at(x, y)
+}
+
+// Returns the color that a mirror sends to the screen, or none if it's dark.
+pub fn light_at(
+  schedule: Schedule,
+  scene: Scene,
+  motion: SpriteMotion,
+  x: Int,
+  y: Int,
+  tick: Int,
+) -> Color? {
+  showing = try showing_at(schedule, motion, tick)
+  level = shade_at(schedule, scene, x, y, showing.sprite_tick).level(showing.color)
+  if (level >> showing.bit) % 2 == 1 { showing.color } else { none }
+}
