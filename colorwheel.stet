@@ -3,6 +3,7 @@
 pub module
 
 import ./console/color
+import ./console/eye
 import ./console/frame
 import ./console/motion
 import ./console/pass
@@ -38,3 +39,6 @@ pub type Scene = scene.Scene
 
 pub type SpriteMotion = frame.SpriteMotion
 pub type Frame = frame.Frame
+
+pub type Eye = eye.Eye
+pub type Exposure = eye.Exposure

@@ -46,3 +46,26 @@ inline fn transpose_word(levels: [u8], word: Size, edit line: [u64]) {
     for k in 0..word_bits { lanes[k] = lanes[k] +% lanes[k] }
   }
 }
+
+// Overwrites `out` so that its bit x is the plane's bit x + offset, or 0 if there's no such bit.
+pub simd fn shift(plane: [u64], offset: Int, edit out: [u64]) {
+  require out.size == plane.size
+
+  skipped = offset.floor_div(word_bits)
+  bits = offset.floor_mod(word_bits)
+
+  // Each word is made from two of the plane's. In from..to, both of those exist.
+  from = (-skipped).clamp(0, out.size)
+  to = (plane.size - 1 - skipped).clamp(from, out.size)
+  for i in from..to {
+    out[i] = funnel(plane[i + skipped], plane[i + skipped + 1], bits)
+  }
+
+  for i in 0..from { out[i] = funnel(0, plane.get(i + skipped + 1) else 0, bits) }
+  for i in to..out.size { out[i] = funnel(plane.get(i + skipped) else 0, 0, bits) }
+}
+
+// Returns 64 bits of a pair of words, starting from bit `bits` of `low`.
+inline fn funnel(low: u64, high: u64, bits: masks.Lane64) -> u64 {
+  (low >> bits) | ((high <<% 1) <<% (word_bits - 1 - bits))
+}

@@ -41,3 +41,16 @@ test "each single bit arrives in its own place, and nowhere else" {
     }
   }
 }
+
+test "shifting moves every bit, and brings in darkness from both ends" {
+  var rng = random.new(2)
+  plane = List.filled_by(each(1, 3), _ => rng.next())
+  size = 64 * plane.size
+  for offset in -size - 65..=size + 65 {
+    var out = List.filled(plane.size, u64.max_value())
+    shift(plane, offset, edit out)
+    for x in 0..size {
+      expect is_set(out, x) == (0 <= x + offset < size and is_set(plane, x + offset))
+    }
+  }
+}

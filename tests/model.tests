@@ -1,7 +1,7 @@
 // A slow console that works a pixel and a tick at a time, and has no bitplanes. It takes the times
 // of the flashes from a Schedule, whose rules are proved.
 
-import colorwheel { Color, Rgb, Scene, Schedule, SpriteMotion }
+import colorwheel { Color, Rgb, Scene, Schedule, SpriteMotion, Velocity }
 
 // At one tick, the mirrors show this bit of this color, with the sprites as they are at
 // `sprite_tick`.
@@ -50,4 +50,27 @@ pub fn light_at(
   showing = try showing_at(schedule, motion, tick)
   level = shade_at(schedule, scene, x, y, showing.sprite_tick).level(showing.color)
   if (level >> showing.bit) % 2 == 1 { showing.color } else { none }
+}
+
+// Returns the ticks of red, green and blue that reach one cell of an eye's view.
+pub fn seen_at(
+  schedule: Schedule,
+  scene: Scene,
+  motion: SpriteMotion,
+  eye: Velocity,
+  x: Int,
+  y: Int,
+) -> List<Int> {
+  var ticks = List.filled(3, 0)
+  for tick in 0..schedule.wheel.frame_ticks {
+    screen_x = x + travel(schedule, eye.x, tick)
+    screen_y = y + travel(schedule, eye.y, tick)
+    if 0 <= screen_x < scene.background.width and 0 <= screen_y < scene.background.height {
+      if light_at(schedule, scene, motion, screen_x, screen_y, tick) is some(color) {
+        ticks[Int(color)] += 1
+      }
+    }
+  }
+
+  ticks
 }

@@ -1,0 +1,103 @@
+import colorwheel {
+  Color, Exposure, Eye, Frame, Picture, Rgb, Scene, Schedule, Sprite, SpriteMotion, Velocity, Wheel,
+}
+import random
+import ./model
+import ./samples { any_picture, any_scene, any_schedule, any_velocity }
+
+const black = Rgb(0, 0, 0)
+const white = Rgb(255, 255, 255)
+
+fn ticks_at(seen: Exposure, x: Int, y: Int) -> List<Int> {
+  Color.all.map(color => seen.lit_ticks(x, y, color))
+}
+
+// Names the colors that reach each cell of the top row, as in "y" for red and green.
+fn hues(seen: Exposure) -> Text {
+  var text = ""
+  for x in 0..seen.width {
+    mix = Color.all.sum(color => Int(seen.lit_ticks(x, 0, color) > 0) << Int(color))
+    text.add(".rgybmcW"[mix..mix + 1])
+  }
+
+  text
+}
+
+test "a tracked sprite has fringes, unless it moves between colors, and then a still eye sees them" {
+  schedule = Schedule.new(Wheel.rgb(255, 4000), 0)
+  velocity = Velocity { x: 6 }
+  scene = Scene {
+    background: Picture.filled(18, 1, black),
+    sprites: [Sprite { picture: Picture.filled(6, 1, white), x: 6, y: 0, velocity }],
+  }
+
+  held = Frame.new(schedule, scene, :between_frames)
+  expect hues(Eye.still.watch(held)) == "......WWWWWW......"
+  expect hues(Eye.tracking(velocity).watch(held)) == "..bbccWWyyrr......"
+
+  moved = Frame.new(schedule, scene, :between_colors)
+  expect hues(Eye.still.watch(moved)) == "......rryyWWccbb.."
+  expect hues(Eye.tracking(velocity).watch(moved)) == "......WWWWWW......"
+}
+
+test "a still picture's light is proportional to its levels, less their dropped bits" (seed: u32) {
+  var rng = random.new(seed)
+  schedule = any_schedule(edit rng)
+  picture = any_picture(edit rng, 1 + rng.below(140), 3)
+  seen = Eye.still.watch(Frame.new(schedule, Scene { background: picture }, :between_colors))
+  step = 1 << (8 - schedule.depth)
+  for y in 0..picture.height {
+    for x in 0..picture.width {
+      shade = picture.at(x, y)
+      expect ticks_at(seen, x, y)
+        == Color.all.map(color => schedule.unit * (Int(shade.level(color)) / step))
+    }
+  }
+}
+
+test "every cell of a small view matches the model" (seed: u32, motion: SpriteMotion) {
+  var rng = random.new(seed)
+  schedule = any_schedule(edit rng)
+  scene = any_scene(edit rng, 6, 4)
+  velocity = any_velocity(edit rng, 6, 4)
+  seen = Eye.tracking(velocity).watch(Frame.new(schedule, scene, motion))
+  for y in 0..seen.height {
+    for x in 0..seen.width {
+      expect ticks_at(seen, x, y) == model.seen_at(schedule, scene, motion, velocity, x, y)
+    }
+  }
+}
+
+// These views span several words, and several batches of lines, rows and glimpses.
+test "sampled cells of a large view match the model" (seed: u32, motion: SpriteMotion) {
+  var rng = random.new(seed)
+  schedule = any_schedule(edit rng)
+  (width, height) = ([63, 64, 65, 128, 300][rng.below(5)], 1 + rng.below(40))
+  scene = any_scene(edit rng, width, height)
+  velocity = any_velocity(edit rng, width, height / 4)
+  seen = Eye.tracking(velocity).watch(Frame.new(schedule, scene, motion))
+  for x in [0, width - 1] + List.filled_by(14, _ => rng.below(width)) {
+    y = rng.below(height)
+    expect ticks_at(seen, x, y) == model.seen_at(schedule, scene, motion, velocity, x, y)
+  }
+}
+
+test "a moving eye spreads light out, and neither loses nor gains any" (seed: u32, speed: u8) {
+  var rng = random.new(seed)
+  schedule = any_schedule(edit rng)
+  star = Picture.filled_by(256, 3, (x, y) => if (x, y) == (255, 0) { white } else { black })
+  frame = Frame.new(schedule, Scene { background: star }, :between_frames)
+  seen = Eye.tracking(Velocity { x: speed, y: -2 }).watch(frame)
+  for color in Color.all {
+    light = List.filled_by(256 * 3, at => seen.lit_ticks(at % 256, at / 256, color))
+    expect light.sum() == schedule.lit_ticks(255)
+  }
+}
+
+test "the longest frame is counted exactly, and the fastest eye leaves it at once" {
+  third = 0xffff_ffff / 3 / 255 * 255
+  scene = Scene { background: Picture.filled(2, 1, white) }
+  frame = Frame.new(Schedule.new(Wheel.rgb(third, 0), 0), scene, :between_colors)
+  expect ticks_at(Eye.still.watch(frame), 1, 0) == [third, third, third]
+  expect ticks_at(Eye.tracking(Velocity { x: i32.min_value() }).watch(frame), 1, 0) == [3, 0, 0]
+}
