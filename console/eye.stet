@@ -127,7 +127,7 @@ inline fn add_words(words: [u64], stride: Size, weights: [u32], edit cells: [u32
     for part in 0..4 {
       lit = u16.wrap(word >> (16 * part))
       for k in 0..16 {
-        sums[part][k] = if (lit >> k) & 1 == 1 { sums[part][k] +% weight } else { sums[part][k] }
+        sums[part][k] = sums[part][k] +% (if (lit >> k) & 1 == 1 { weight } else { 0 })
       }
     }
   }
