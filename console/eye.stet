@@ -63,6 +63,8 @@ fn glimpses_of(frame: Frame, color: Color, velocity: Velocity) -> List<Glimpse> 
       end = flash.start + flash.ticks
       var tick = flash.start
       while tick < end {
+        decreases end - tick
+
         gaze = offset_at(velocity, tick, frame_ticks)
 
         // An eye that has left the screen never comes back.

@@ -22,6 +22,7 @@ pub fn offset_at(velocity: Velocity, tick: Ticks, frame_ticks: Ticks) -> Point {
 // Returns the first tick after this one at which the offset is different, or else the frame's end.
 pub fn next_move(velocity: Velocity, tick: Ticks, frame_ticks: Ticks) -> Ticks {
   require tick < frame_ticks
+  claim tick < result <= frame_ticks
 
   min(next_step(velocity.x, tick, frame_ticks), next_step(velocity.y, tick, frame_ticks))
 }
