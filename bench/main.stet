@@ -1,6 +1,8 @@
 // Times loading and watching frames of noise with 32 moving sprites, on a wheel that turns twice.
 
-import colorwheel { Eye, Frame, Picture, Rgb, Scene, Schedule, Sprite, Velocity, Wheel }
+import colorwheel {
+  Eye, Frame, Picture, Rgb, Scene, Schedule, Sprite, SpriteMotion, Velocity, Wheel,
+}
 import random { Rng }
 import extra/timing
 
@@ -23,31 +25,28 @@ fn busy_scene(width: Int, height: Int) -> Scene {
   Scene { background: noise(edit rng, width, height), sprites }
 }
 
-fn main() {
+fn time_screen(width: Int, height: Int) -> timing.Report {
   schedule = Schedule.new(Wheel.rgb(26_000, 1_778, turns: 2), 500)
-  for (width, height) in [(96, 64), (320, 240), (1920, 1080)] {
-    scene = busy_scene(width, height)
-    scenes = timing.inputs([scene])
-    frames = timing.inputs([Frame.new(copy schedule, scene, :between_colors)])
-    report = timing.run((edit bench) => {
-      bench.time(
-        "load, between frames",
-        scenes,
-        each_scene => Frame.new(schedule, each_scene, :between_frames).is_lit(0, 0, 0),
-      )
-      bench.time(
-        "load, between colors",
-        scenes,
-        each_scene => Frame.new(schedule, each_scene, :between_colors).is_lit(0, 0, 0),
-      )
-      bench.time("still eye", frames, frame => Eye.still.watch(frame).lit_ticks(0, 0, :red))
-      bench.time(
-        "tracking eye",
-        frames,
-        frame => Eye.tracking(velocity).watch(frame).lit_ticks(0, 0, :red),
-      )
-    })
+  scene = busy_scene(width, height)
+  frame = Frame.new(schedule, scene, :between_colors)
+  views = timing.inputs([Eye.still.watch(frame)])
+  timing.run((edit bench) => {
+    for chosen in SpriteMotion.all {
+      bench.time("load, {chosen.name}", timing.inputs([chosen]), motion => {
+        Frame.new(copy schedule, scene, motion).is_lit(0, 0, 0)
+      })
+    }
 
-    Console.print("{width} by {height} mirrors\n{report.text()}")
+    for (name, chosen) in [("still eye", Eye.still), ("tracking eye", Eye.tracking(velocity))] {
+      bench.time(name, timing.inputs([chosen]), eye => eye.watch(frame).lit_ticks(0, 0, :red))
+    }
+
+    bench.time("view to picture", views, view => view.picture().at(0, 0))
+  })
+}
+
+fn main() {
+  for (width, height) in [(96, 64), (320, 240), (1920, 1080)] {
+    Console.print("{width} by {height} mirrors\n{time_screen(width, height).text()}")
   }
 }

@@ -8,7 +8,7 @@ import ./color { Color }
 import ./frame { Frame }
 import ./motion { Point, Velocity, next_move, offset_at }
 import ./pass { Bit }
-import ./picture { Side }
+import ./picture { Picture, Side }
 
 // How many rows one core adds up at a time.
 const batch_rows = 32
@@ -21,8 +21,12 @@ pub type Eye = still | tracking(Velocity)
 
 // The lit ticks that reached each cell of an eye's view, in each color. The view is the size of the
 // screen, lines up with it as the frame begins, and then moves with the eye.
-pub type Exposure { pub readonly width: Side, pub readonly height: Side, ticks: List<u32> }
-  where ticks.size == 3 * height * width
+pub type Exposure {
+  pub readonly width: Side,
+  pub readonly height: Side,
+  white_ticks: Int,
+  ticks: List<u32>,
+} where ticks.size == 3 * height * width
 
 // A part of a flash during which the eye's view stays `gaze` away from where it began.
 data Glimpse { pass_number: Size, bit: Bit, gaze: Point, ticks: u32 }
@@ -43,13 +47,38 @@ pub fn Eye.watch(self, frame: Frame) -> Exposure {
     }
   })
 
-  Exposure { width, height, ticks }
+  Exposure { width, height, white_ticks: frame.schedule.lit_ticks(255), ticks }
 }
 
 pub fn Exposure.lit_ticks(self, x: Int, y: Int, color: Color) -> Int {
   require 0 <= x < @width, 0 <= y < @height
 
   @ticks[(Int(color) * @height + y) * @width + x]
+}
+
+// Returns the view as a picture, to the nearest level. A cell that got all of a color's flashes has
+// 255 of it, so with all eight planes, a still eye gets back exactly the still picture that was
+// shown.
+pub fn Exposure.picture(self) -> Picture {
+  var levels = List.filled(@ticks.size, u8(0))
+  levels.parallel_chunks(batch_rows * @width, (start, edit rows) => {
+    to_levels(@ticks[start..start + rows.size], @white_ticks, edit rows)
+  })
+
+  Picture.from_levels(@width, @height, levels)
+}
+
+// Rounds 255 * ticks / white_ticks, in floats, since vectors can't divide integers. The extra
+// quarter sends an exact half upward despite the floats' error, and is too small to move anything
+// else.
+simd fn to_levels(ticks: [u32], white_ticks: Int, edit levels: [u8]) {
+  require levels.size == ticks.size
+
+  scale = 255.0 / F64(white_ticks)
+  half = 0.5 + 0.25 / F64(white_ticks)
+  for i in 0..ticks.size {
+    levels[i] = u8((F64(ticks[i]) * scale + half).to_int_clamped(0, 255))
+  }
 }
 
 // Cuts one color's flashes wherever the eye moves on by a pixel.

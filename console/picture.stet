@@ -8,6 +8,8 @@ pub type Side = Int where 1 <= it <= 0x7fff_ffff
 pub type Picture { pub readonly width: Side, pub readonly height: Side, levels: List<u8> }
   where levels.size == 3 * height * width
 
+pub Picture is Equal
+
 pub data WrongSize { expected: i128, found: Size }
 
 WrongSize is Shown {
@@ -34,6 +36,11 @@ pub fn Picture.filled_by(width: Side, height: Side, shade_at: fn(Int, Int) -> Rg
     }
   }
 
+  Picture { width, height, levels }
+}
+
+// Takes all the red levels, then the green and then the blue, each from the top row down.
+internal fn Picture.from_levels(width: Side, height: Side, take levels: List<u8>) -> Picture {
   Picture { width, height, levels }
 }
 

@@ -55,6 +55,30 @@ test "a still picture's light is proportional to its levels, less their dropped 
   }
 }
 
+test "with all eight planes, a still eye gets back the picture that was shown" {
+  var rng = random.new(3)
+  picture = any_picture(edit rng, 70, 50)
+  schedule = Schedule.new(Wheel.rgb(2000, 100, turns: 3), 40)
+  frame = Frame.new(schedule, Scene { background: picture }, :between_frames)
+  expect Eye.still.watch(frame).picture() == picture
+}
+
+test "with two planes, a picture has four levels, and white is still white" {
+  levels: List<u8> = [63, 64, 191, 192]
+  picture = Picture.filled_by(4, 1, (x, _) => Rgb(levels[x], 0, 0))
+  frame =
+    Frame.new(Schedule.new(Wheel.rgb(6, 1), 0), Scene { background: picture }, :between_frames)
+  expect Eye.still.watch(frame).picture().row(:red, 0) == [0, 85, 170, 255]
+}
+
+test "a smeared edge is rounded to the nearest level" {
+  // The eye moves on after 4 of red's 7 ticks.
+  picture = Picture.filled_by(2, 1, (x, _) => [black, white][x])
+  frame =
+    Frame.new(Schedule.new(Wheel.rgb(7, 0), 0), Scene { background: picture }, :between_frames)
+  expect Eye.tracking(Velocity { x: 3 }).watch(frame).picture().row(:red, 0) == [109, 146]
+}
+
 test "every cell of a small view matches the model" (seed: u32, motion: SpriteMotion) {
   var rng = random.new(seed)
   schedule = any_schedule(edit rng)
