@@ -3,6 +3,7 @@
 import ./console/color { Color }
 import ./console/pass { Depth, Flash, Pass, follows, is_binary }
 import ./console/schedule { Schedule }
+import ./console/wheel { Ticks, Wheel }
 
 // The ticks for which these flashes light a mirror that's given the bits of `level`.
 spec fn lit_by(flashes: [Flash], level: u8) -> Int {
@@ -79,4 +80,18 @@ pub proof fn planes_have_time_to_load(schedule: Schedule, first: Size, second: S
         >= earlier.start + max(earlier.ticks, schedule.load_ticks)
     }
   }
+}
+
+// However the planes are arranged, there's time for all eight in a segment that could show them and
+// load them with no overlap at all. So a wheel that has one for each color never loses a plane.
+pub fn schedule_with_time_to_spare(wheel: Wheel, load_ticks: Ticks) -> Schedule {
+  proved require every color: Color {
+    any window in wheel.windows {
+      window.color == color and window.end - window.start >= 255 + 8 * load_ticks
+    }
+  }
+
+  claim succeeds and result.depth == 8
+
+  Schedule.new(wheel, load_ticks)
 }

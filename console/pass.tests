@@ -29,3 +29,27 @@ test "no longer unit fits" (ticks: u8, spoke_ticks: u8, load_ticks: u8, depth: D
     expect fits(window, load_ticks, depth, unit) == (unit <= longest)
   }
 }
+
+// Tries flashes of these lengths in every order, starting each one as early as it can.
+fn fits_somehow(window: Window, load_ticks: Int, lengths: [Int], start: Int) -> Bool {
+  if lengths.is_empty() { return start <= window.spoke_end }
+  lengths.any(ticks => {
+    rest = lengths.filter(other => other != ticks)
+    start + ticks <= window.end
+      and fits_somehow(window, load_ticks, rest, start + max(ticks, load_ticks))
+  })
+}
+
+test "planes that don't fit wouldn't fit in any other order" {
+  (depth, unit) = (each(1..=4), each(1, 3))
+  lengths = List.filled_by(depth, place => unit << place)
+  for ticks in 0..60 {
+    for spoke_ticks in [0, 2, 9] {
+      window = red_window(ticks, spoke_ticks)
+      for load_ticks in 0..10 {
+        expect fits(window, load_ticks, depth, unit)
+          == fits_somehow(window, load_ticks, lengths, window.start)
+      }
+    }
+  }
+}
