@@ -13,3 +13,12 @@
 4. A bitplane is dropped only when time runs short, and the least significant goes first.
 5. The mirrors show exactly the scene that was asked for: transposition loses and moves no bit.
 6. An eye gets each tick of light once, at the place where it was looking during that tick.
+
+## Other rules
+- A plane can load while the one before it is showing, or during a spoke. A segment's first flash starts with the segment, so its load has to fit in the segment and spoke before.
+- A segment that's too short for all the kept planes stays dark, if another of its color has time for them.
+- A wheel turns a whole number of times in a frame, and gives some time to each color. A frame lasts at most 2^32 - 1 ticks, since light is counted in 32 bits.
+- Velocities are whole pixels per frame. Within a frame, positions are rounded to the nearest pixel, and a half goes away from the start.
+- A sprite that moves between colors is shown where it would be when half of the segment's light has gone out. Backgrounds don't move.
+- An eye's view is the size of the screen, and lines up with it as each frame begins. It's dark beyond the screen, and light that falls outside the view isn't counted.
+- In a view's picture, 255 is all the light that its schedule can give, so a dimmer projector shows in `lit_ticks` and not there.
