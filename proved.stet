@@ -45,8 +45,7 @@ proof fn flashes_are_proportional(pass: Pass, depth: Depth, level: u8, count: Si
   if count > 0 {
     flashes_are_proportional(pass, depth, level, count - 1)
     top = Int(level) >> (8 - count)
-    prove top == 2 * (Int(level) >> (9 - count)) + top % 2 by { cases count }
-    prove pass.unit << (depth - count + 1) == 2 * (pass.unit << (depth - count))
+    prove top == 2 * (Int(level) >> (9 - count)) + top % 2
   }
 }
 

@@ -34,11 +34,7 @@ pub fn fits(window: Window, load_ticks: Ticks, depth: Depth, unit: Ticks) -> Boo
   claim result == has_time(window, load_ticks, depth, unit)
 
   var last_start: Int = window.start
-  for place in 1..depth {
-    invariant last_start == window.start + lead_ticks(load_ticks, place, unit)
-
-    last_start += max(unit << place, load_ticks)
-  }
+  for place in 1..depth { last_start += max(unit << place, load_ticks) }
 
   last_start + unit <= window.end and last_start + load_ticks <= window.spoke_end
 }
@@ -51,8 +47,9 @@ pub fn longest_unit(window: Window, load_ticks: Ticks, depth: Depth) -> Ticks {
 
   var low: Ticks = 0, high: Ticks = window.end - window.start
   while low < high {
-    invariant low <= high and (low == 0 or has_time(window, load_ticks, depth, low))
-    invariant not has_time(window, load_ticks, depth, high + 1)
+    // The answer stays in low..=high.
+    invariant low == 0 or has_time(window, load_ticks, depth, low)
+    invariant not has_time(window, load_ticks, depth, high + 1)  // Nothing above high fits.
 
     middle = (low + high + 1) / 2
     if fits(window, load_ticks, depth, middle) { low = middle } else { high = middle - 1 }

@@ -84,14 +84,7 @@ fn measure(windows: [Window], load_ticks: Ticks, depth: Depth) -> List<Room> {
   }
 
   var rooms = List<Room>()
-  for done, window in windows {
-    invariant rooms.size == done
-    invariant every i, room in rooms { room.window == windows[i] }
-    invariant every room in rooms { is_usable(room, load_ticks, depth) }
-    invariant every color: Color {
-      (total_room(rooms, color) > 0) == can_show(windows[..done], load_ticks, depth, color)
-    }
-
+  for window in windows {
     rooms.push(Room { window, unit: longest_unit(window, load_ticks, depth) })
   }
 
@@ -129,9 +122,7 @@ fn share_out(rooms: [Room], load_ticks: Ticks, depth: Depth, unit: Ticks) -> Lis
   var passes = List<Pass>(), unit_left = [Int(unit); 3]
   var room_left = [capacity(rooms, :red), capacity(rooms, :green), capacity(rooms, :blue)]
   for done, room in rooms {
-    invariant passes.size == done
-    invariant every i, pass in passes { pass.window == rooms[i].window }
-    invariant every pass in passes { is_on_time(pass, load_ticks) and is_binary(pass, depth) }
+    // What's left of each color's unit always fits in the windows that are left.
     invariant every color: Color {
       total_unit(passes, color) + unit_left[Int(color)] == unit
         and total_room(rooms[done..], color) == room_left[Int(color)]

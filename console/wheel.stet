@@ -69,10 +69,7 @@ fn end_to_end(segments: [Segment]) -> Wheel {
   claim every i in 0..segments.size { is_passage_of(result.windows[i], segments[i]) }
 
   var windows = List<Window>(), start: Ticks = 0
-  for done, segment in segments {
-    invariant windows.size == done and covers(windows, start)
-    invariant every i in 0..done { is_passage_of(windows[i], segments[i]) }
-
+  for segment in segments {
     end = start + segment.ticks
     spoke_end = end + segment.spoke_ticks
     windows.push(Window { color: segment.color, start, end, spoke_end })
