@@ -12,6 +12,13 @@ test "a spoke follows each filter, on every turn" {
   expect timeline(Wheel.rgb(3, 1, turns: 2)) == "rrr|ggg|bbb|rrr|ggg|bbb|"
 }
 
+test "a fast wheel makes every turn that was asked for" {
+  turns = each(3, 6, 7, 8, 300)
+  wheel = Wheel.rgb(255, 0, turns)
+  expect (wheel.windows.size, wheel.frame_ticks) == (3 * turns, 3 * 255 * turns)
+  expect timeline(Wheel.rgb(2, 1, turns)) == "rr|gg|bb|".repeat(turns)
+}
+
 test "segments may be unequal, repeat a color, or have no spoke or no filter" {
   wheel = Wheel.new([
     Segment { color: :blue, ticks: 1, spoke_ticks: 2 },

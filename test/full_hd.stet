@@ -37,7 +37,10 @@ fn check_tracked_sprite(schedule: Schedule) {
 }
 
 fn main() {
-  schedule = Schedule.new(Wheel.rgb(26_000, 1_778, turns: 2), 500)
-  check_still_picture(schedule)
-  check_tracked_sprite(schedule)
+  twice = Schedule.new(Wheel.rgb(26_000, 1_778, turns: 2), 500)
+  eight_times = Schedule.new(Wheel.rgb(6_250, 694, turns: 8), 300)
+  for schedule in [twice, eight_times] {
+    check_still_picture(schedule)
+    check_tracked_sprite(schedule)
+  }
 }

@@ -40,6 +40,39 @@ test "a tracked sprite has fringes, unless it moves between colors, and then a s
   expect hues(Eye.tracking(velocity).watch(moved)) == "......WWWWWW......"
 }
 
+test "a falling dot leaves no ghost in the rows that it has passed" {
+  turns = each(3, 4, 8, 20)
+  velocity = Velocity { y: i32(3 * turns) }
+  scene = Scene {
+    background: Picture.filled(1, 3 * turns + 1, black),
+    sprites: [Sprite { picture: Picture.filled(1, 1, white), x: 0, y: 0, velocity }],
+  }
+
+  schedule = Schedule.new(Wheel.rgb(255, 0, turns), 0)
+  seen = Eye.still.watch(Frame.new(schedule, scene, :between_colors))
+
+  // The dot falls a row for each segment, so each row gets one segment's light.
+  for y in 0..3 * turns {
+    expect ticks_at(seen, 0, y) == [[255, 0, 0], [0, 255, 0], [0, 0, 255]][y % 3]
+  }
+
+  expect ticks_at(seen, 0, 3 * turns) == [0, 0, 0]
+}
+
+test "a fast eye on a fast wheel gets all the light of a white screen" {
+  schedule = Schedule.new(Wheel.rgb(8325, 925, turns: 6), 300)
+  speed = each(400, -400, 5000)
+  width = speed.abs() + 240
+  frame =
+    Frame.new(schedule, Scene { background: Picture.filled(width, 1, white) }, :between_frames)
+  seen = Eye.tracking(Velocity { x: i32(speed) }).watch(frame)
+
+  // These cells stay on the screen for the whole frame.
+  for x in if speed > 0 { [0, 239] } else { [width - 240, width - 1] } {
+    expect ticks_at(seen, x, 0) == [45_900, 45_900, 45_900]
+  }
+}
+
 test "a still picture's light is proportional to its levels, less their dropped bits" (seed: u32) {
   var rng = random.new(seed)
   schedule = any_schedule(edit rng)
@@ -104,6 +137,23 @@ test "sampled cells of a large view match the model" (seed: u32, motion: SpriteM
     y = rng.below(height)
     expect ticks_at(seen, x, y) == model.seen_at(schedule, scene, motion, velocity, x, y)
   }
+}
+
+test "a fast eye matches the model on a fast wheel with all eight planes" (seed: u32) {
+  var rng = random.new(seed)
+  schedule = Schedule.new(Wheel.rgb(255 + rng.below(40), 2, turns: 3 + rng.below(8)), rng.below(2))
+  scene = any_scene(edit rng, 700, 4)
+  speed = 400 + rng.below(200)
+  (x, velocity) = if rng.chance(0.5) {
+    (rng.below(100), Velocity { x: i32(speed), y: 1 })
+  } else {
+    (699 - rng.below(100), Velocity { x: i32(-speed), y: -1 })
+  }
+
+  seen = Eye.tracking(velocity).watch(Frame.new(schedule, scene, :between_colors))
+  y = 1 + rng.below(2)
+  expect schedule.depth == 8
+  expect ticks_at(seen, x, y) == model.seen_at(schedule, scene, :between_colors, velocity, x, y)
 }
 
 test "a moving eye spreads light out, and neither loses nor gains any" (seed: u32, speed: u8) {

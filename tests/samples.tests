@@ -1,5 +1,5 @@
-// Makes small consoles and scenes from a seed, with odd wheels, every depth and overlapping
-// sprites.
+// Makes small consoles and scenes from a seed, with odd wheels of up to 12 turns, every depth and
+// overlapping sprites.
 
 import colorwheel { Color, Picture, Rgb, Scene, Schedule, Segment, Sprite, Velocity, Wheel }
 import random { Rng }
@@ -23,7 +23,10 @@ pub fn any_schedule(edit rng: Rng) -> Schedule {
 
   rng.shuffle(edit segments)
   load_ticks = rng.below(shortest + 1) >> rng.below(5)
-  Schedule.new(Wheel.new(segments, turns: 1 + rng.below(2)), load_ticks)
+
+  // The model takes a tick at a time, so only short segments get many turns.
+  most_turns = (256 / shortest).clamp(2, 12)
+  Schedule.new(Wheel.new(segments, turns: 1 + rng.below(most_turns)), load_ticks)
 }
 
 pub fn any_picture(edit rng: Rng, width: Int, height: Int) -> Picture {
