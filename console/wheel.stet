@@ -45,6 +45,16 @@ pub spec fn covers(windows: [Window], end: Int) -> Bool {
 
 // Makes a wheel whose segments pass in the given order, `turns` times in each frame.
 pub fn Wheel.new(segments: [Segment], turns: Int = 1) -> Wheel fails WheelError {
+  claim succeeds
+    == (turns >= 1
+      and has_every_color(segments)
+      and turns * total_ticks(segments) <= max_frame_ticks)
+  claim if succeeds {
+    result.frame_ticks == turns * total_ticks(segments)
+      and result.windows.size == turns * segments.size
+      and every i, window in result.windows { is_passage_of(window, segments[i % segments.size]) }
+  }
+
   if turns < 1 { fail :no_turns }
   for color in Color.all {
     if not segments.any(segment => segment.color == color and segment.ticks > 0) {
@@ -55,17 +65,31 @@ pub fn Wheel.new(segments: [Segment], turns: Int = 1) -> Wheel fails WheelError 
   // This comes before the segments are repeated, so that a huge `turns` can't fill the memory.
   turn_ticks = segments.sum(segment => segment.ticks + segment.spoke_ticks)
   if turn_ticks > max_frame_ticks / turns { fail :frame_too_long }
+  proof repeats_in_order(segments, turns)
   end_to_end(segments.repeat(turns))
 }
 
 // Makes a wheel of three equal segments: red, green and then blue.
 pub fn Wheel.rgb(segment_ticks: Ticks, spoke_ticks: Ticks, turns: Int = 1) -> Wheel
     fails WheelError {
+  spec frame_ticks = 3 * turns * (segment_ticks + spoke_ticks)
+
+  claim succeeds == (turns >= 1 and segment_ticks > 0 and frame_ticks <= max_frame_ticks)
+  claim if succeeds {
+    result.frame_ticks == frame_ticks
+      and result.windows.size == 3 * turns
+      and every i, window in result.windows {
+        Int(window.color) == i % 3
+          and window.end - window.start == segment_ticks
+          and window.spoke_end - window.end == spoke_ticks
+      }
+  }
+
   Wheel.new(Color.all.map(color => Segment { color, ticks: segment_ticks, spoke_ticks }), turns)
 }
 
 fn end_to_end(segments: [Segment]) -> Wheel {
-  claim result.windows.size == segments.size
+  claim result.windows.size == segments.size and result.frame_ticks == total_ticks(segments)
   claim every i in 0..segments.size { is_passage_of(result.windows[i], segments[i]) }
 
   var windows = List<Window>(), start: Ticks = 0
@@ -85,7 +109,33 @@ spec fn is_passage_of(window: Window, segment: Segment) -> Bool {
     and window.spoke_end - window.end == segment.spoke_ticks
 }
 
+spec fn has_every_color(segments: [Segment]) -> Bool {
+  every color: Color {
+    any segment in segments { segment.color == color and segment.ticks > 0 }
+  }
+}
+
+spec fn total_ticks(segments: [Segment]) -> Int {
+  segments.sum(segment => segment.ticks + segment.spoke_ticks)
+}
+
+proof fn repeats_in_order(segments: [Segment], turns: Int) {
+  require turns >= 0, segments.size > 0
+  decreases turns
+  claim total_ticks(segments.repeat(turns)) == turns * total_ticks(segments)
+  claim every i, segment in segments.repeat(turns) { segment == segments[i % segments.size] }
+
+  if turns > 0 { repeats_in_order(segments, turns - 1) }
+}
+
 // Returns the filter that's in the light, or none during a spoke or outside the frame.
 pub fn Wheel.color_at(self, tick: Int) -> Color? {
+  claim every color: Color { (result == color) == @shows(color, tick) }
+
   @windows.first_where(window => window.start <= tick < window.end)?.color
+}
+
+// Whether one of this color's filters is in the light at this tick.
+pub spec fn Wheel.shows(self, color: Color, tick: Int) -> Bool {
+  any window in @windows { window.color == color and window.start <= tick < window.end }
 }
