@@ -1,7 +1,10 @@
 // Plans a whole frame: how many bitplanes there's time for, and when each one is shown.
 
 import ./color { Color }
-import ./pass { Depth, Pass, has_time, is_binary, is_on_time, lay_out, level_bits, longest_unit }
+import ./pass {
+  Depth, Pass, has_time, is_binary, is_on_time, lay_out, level_bits, longest_unit,
+  valid_pass_has_time,
+}
 import ./wheel { Ticks, Wheel, Window }
 
 // None of this color's segments leaves the time to load even one bitplane.
@@ -42,10 +45,21 @@ pub fn Schedule.new(take wheel: Wheel, load_ticks: Ticks) -> Schedule fails NoTi
     }
   }
 
+  // No schedule that keeps the rules has more planes, or as many and a longer unit.
+  claim every other: Schedule {
+    if is_for(other, wheel, load_ticks) {
+      succeeds and is_no_better(other, result.depth, result.unit)
+    }
+  }
+
   var depth: Depth = level_bits
   loop {
     invariant every more in depth + 1..=level_bits {
       not has_time_for(wheel.windows, load_ticks, more)
+    }
+
+    invariant every other: Schedule {
+      if is_for(other, wheel, load_ticks) { other.depth <= depth }
     }
 
     decreases depth
@@ -53,6 +67,12 @@ pub fn Schedule.new(take wheel: Wheel, load_ticks: Ticks) -> Schedule fails NoTi
     rooms = measure(wheel.windows, load_ticks, depth)
     color = tightest_color(rooms)
     unit = capacity(rooms, color)
+    prove every other: Schedule {
+      if is_for(other, wheel, load_ticks) and other.depth == depth { other.unit <= unit }
+    } by {
+      units_fit_rooms(other.passes, rooms, load_ticks, depth, color)
+    }
+
     if unit > 0 {
       return Schedule {
         wheel,
@@ -79,6 +99,7 @@ fn measure(windows: [Window], load_ticks: Ticks, depth: Depth) -> List<Room> {
   claim result.size == windows.size
   claim every i, room in result { room.window == windows[i] }
   claim every room in result { is_usable(room, load_ticks, depth) }
+  claim every room in result { not has_time(room.window, load_ticks, depth, room.unit + 1) }
   claim every color: Color {
     (total_room(result, color) > 0) == can_show(windows, load_ticks, depth, color)
   }
@@ -168,4 +189,36 @@ spec fn can_show(windows: [Window], load_ticks: Int, depth: Int, color: Color) -
 
 spec fn has_time_for(windows: [Window], load_ticks: Int, depth: Int) -> Bool {
   every color: Color { can_show(windows, load_ticks, depth, color) }
+}
+
+spec fn is_for(schedule: Schedule, wheel: Wheel, load_ticks: Int) -> Bool {
+  schedule.wheel.windows == wheel.windows and schedule.load_ticks == load_ticks
+}
+
+spec fn is_no_better(other: Schedule, depth: Int, unit: Int) -> Bool {
+  other.depth < depth or (other.depth == depth and other.unit <= unit)
+}
+
+// However the passes were planned, each has a unit that's at most its room's.
+proof fn units_fit_rooms(
+  passes: [Pass],
+  rooms: [Room],
+  load_ticks: Ticks,
+  depth: Depth,
+  color: Color,
+) {
+  require passes.size == rooms.size
+  require every i, pass in passes { pass.window == rooms[i].window }
+  require every pass in passes { is_on_time(pass, load_ticks) and is_binary(pass, depth) }
+  require every room in rooms { not has_time(room.window, load_ticks, depth, room.unit + 1) }
+  claim total_unit(passes, color) <= total_room(rooms, color)
+
+  if passes.size > 0 {
+    last = passes.size - 1
+    if passes[last].unit > rooms[last].unit {
+      valid_pass_has_time(passes[last], load_ticks, depth, rooms[last].unit + 1)
+    }
+
+    units_fit_rooms(passes[..last], rooms[..last], load_ticks, depth, color)
+  }
 }
