@@ -14,6 +14,8 @@ pub const level_bits = 8
 // A binary digit of a level. 0 is the least significant.
 pub type Bit = Int where 0 <= it < level_bits
 
+pub spec fn has_digit(level: u8, bit: Bit) -> Bool { (Int(level) >> bit) % 2 == 1 }
+
 // How many bitplanes are shown. They're always the most significant ones.
 pub type Depth = Int where 1 <= it <= level_bits
 
