@@ -5,7 +5,7 @@ import ./color { Color }
 import ./motion { Point }
 import ./pass { Bit, Pass }
 import ./picture { Side }
-import ./scene { Scene, draw_row, places_at }
+import ./scene { Scene, draw_row, is_row_unchanged, places_at }
 import ./schedule { Schedule }
 import ./wheel { Ticks }
 
@@ -83,11 +83,40 @@ fn plan_lines(
   scene: Scene,
   places: [List<Point>],
 ) -> (List<Line>, List<List<Size>>) {
+  proved require places.size == passes.size
+  proved require every each in places { each.size == scene.sprites.size }
+  claim result.1.size == passes.size
+  claim every pass_number, pass in passes {
+    pass.unit == 0 or has_lines(passes, scene, places, result.0, pass_number, result.1[pass_number])
+  }
+
   height = scene.background.height
   var lines = List<Line>(), line_numbers = List.filled(passes.size, List<Size>())
-  for color in Color.all {
+  for color_number, color in Color.all {
+    invariant line_numbers.size == passes.size
+    invariant every p, pass in passes {
+      if pass.unit > 0 and Int(pass.window.color) < color_number {
+        has_lines(passes, scene, places, lines, p, line_numbers[p])
+      }
+    }
+
     var current = List<Size>.filled(height, 0), previous: Int? = none
     for pass_number, pass in passes {
+      invariant line_numbers.size == passes.size and current.size == height
+      invariant every p, other in passes {
+        is_done = Int(other.window.color) < color_number
+          or (other.window.color == color and p < pass_number)
+        if other.unit > 0 and is_done {
+          has_lines(passes, scene, places, lines, p, line_numbers[p])
+        }
+      }
+
+      invariant if previous is some(earlier) {
+        0 <= earlier < pass_number
+          and passes[earlier].window.color == color
+          and has_lines(passes, scene, places, lines, earlier, current)
+      }
+
       if pass.window.color != color or pass.unit == 0 { continue }
 
       stale = match previous {
@@ -95,7 +124,16 @@ fn plan_lines(
         none => List.filled(height, true)
       }
 
+      spec planned = lines
       for y, is_stale in stale {
+        invariant planned.is_prefix_of(lines) and current.size == height
+        invariant every row in 0..height {
+          if row < y or not stale[row] {
+            current[row] < lines.size
+              and can_show(passes, scene, places, lines[current[row]], pass_number, row)
+          }
+        }
+
         if is_stale {
           current[y] = lines.size
           lines.push(Line { pass_number, y })
@@ -112,6 +150,10 @@ fn plan_lines(
 
 // Returns whether each row has a sprite that moved from it, along it or onto it.
 fn changed_rows(scene: Scene, before: [Point], after: [Point]) -> List<Bool> {
+  proved require before.size == scene.sprites.size, after.size == before.size
+  claim result.size == scene.background.height
+  claim every y, is_changed in result { is_changed or is_row_unchanged(scene, before, after, y) }
+
   height = scene.background.height
   var changed = List.filled(height, false)
   for i, sprite in scene.sprites {
@@ -122,4 +164,33 @@ fn changed_rows(scene: Scene, before: [Point], after: [Point]) -> List<Bool> {
   }
 
   changed
+}
+
+// Whether `numbers` gives the pass a line that it can show in each row.
+spec fn has_lines(
+  passes: [Pass],
+  scene: Scene,
+  places: [List<Point>],
+  lines: [Line],
+  pass_number: Int,
+  numbers: [Size],
+) -> Bool {
+  numbers.size == scene.background.height and every y, number in numbers {
+    number < lines.size and can_show(passes, scene, places, lines[number], pass_number, y)
+  }
+}
+
+// Whether the line is row y in this pass's color, with its sprites where this pass has them.
+spec fn can_show(
+  passes: [Pass],
+  scene: Scene,
+  places: [List<Point>],
+  line: Line,
+  pass_number: Int,
+  y: Int,
+) -> Bool {
+  line.y == y
+    and line.pass_number <= pass_number < min(passes.size, places.size)
+    and passes[line.pass_number].window.color == passes[pass_number].window.color
+    and is_row_unchanged(scene, places[line.pass_number], places[pass_number], y)
 }

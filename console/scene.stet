@@ -138,3 +138,31 @@ pub proof fn layers_make_the_scene(
       == level_of_first(scene, count, tick, frame_ticks, color, x, y)
   }
 }
+
+// Whether each sprite is in the same place both times, or misses row y both times.
+pub spec fn is_row_unchanged(scene: Scene, before: [Point], after: [Point], y: Int) -> Bool {
+  before.size == scene.sprites.size
+    and after.size == before.size
+    and every i, sprite in scene.sprites {
+      before[i] == after[i]
+        or not (0 <= y - before[i].y < sprite.picture.height
+          or 0 <= y - after[i].y < sprite.picture.height)
+    }
+}
+
+pub proof fn unchanged_row_looks_the_same(
+  scene: Scene,
+  before: [Point],
+  after: [Point],
+  color: Color,
+  x: Int,
+  y: Int,
+) {
+  require is_row_unchanged(scene, before, after, y)
+  claim layered(scene, before, before.size, color, x, y)
+    == layered(scene, after, after.size, color, x, y)
+
+  prove every count in 0..before.size + 1 {
+    layered(scene, before, count, color, x, y) == layered(scene, after, count, color, x, y)
+  }
+}
