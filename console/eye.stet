@@ -3,7 +3,9 @@
 // An eye that moves catches each flash in a different place. Since the colors come at different
 // times, they land side by side instead of on top of each other, and that's the fringe.
 
-import ./bitplanes { plane_words, shift, word_bits }
+part proofs/eye
+
+import ./bitplanes { is_on, plane_words, shift, word_bits }
 import ./color { Color }
 import ./frame { Frame }
 import ./motion { Point, Velocity, next_move, offset_at }
@@ -34,20 +36,14 @@ data Glimpse { pass_number: Size, bit: Bit, gaze: Point, ticks: u32 }
 pub fn Eye.watch(self, frame: Frame) -> Exposure {
   velocity = if self is :tracking(followed) { followed } else { Velocity {} }
   glimpses = Color.all.map(color => glimpses_of(frame, color, velocity))
+  ticks = expose(frame, glimpses)
 
-  (width, height) = (frame.width, frame.height)
-  var ticks = List.filled(3 * height * width, u32(0))
-  ticks.parallel_chunks(batch_rows * width, (start, edit rows) => {
-    var planes = List.filled(batch_glimpses * plane_words(width), u64(0))
-    for i in 0..rows.size / width {
-      row = start / width + i
-      for batch in glimpses[row / height].chunks(batch_glimpses) {
-        expose_row(frame, batch, row % height, edit planes, edit rows.chunk(i, width))
-      }
-    }
-  })
-
-  Exposure { width, height, white_ticks: frame.schedule.lit_ticks(255), ticks }
+  Exposure {
+    width: frame.width,
+    height: frame.height,
+    white_ticks: frame.schedule.lit_ticks(255),
+    ticks,
+  }
 }
 
 pub fn Exposure.lit_ticks(self, x: Int, y: Int, color: Color) -> Int {
@@ -83,15 +79,25 @@ simd fn to_levels(ticks: [u32], white_ticks: Int, edit levels: [u8]) {
 
 // Cuts one color's flashes wherever the eye moves on by a pixel.
 fn glimpses_of(frame: Frame, color: Color, velocity: Velocity) -> List<Glimpse> {
+  claim can_be_added(frame, result)
+
   frame_ticks = frame.schedule.wheel.frame_ticks
   var glimpses = List<Glimpse>()
   for pass_number, pass in frame.schedule.passes {
+    invariant are_of_lit_passes(frame, glimpses)
+    invariant total_ticks(glimpses) <= frame.schedule.start_of(pass_number)
+
     if pass.window.color != color { continue }
 
-    for flash in pass.flashes {
+    for done, flash in pass.flashes {
+      invariant are_of_lit_passes(frame, glimpses)
+      invariant total_ticks(glimpses) <= pass.end_of_first(done)
+
       end = flash.start + flash.ticks
       var tick = flash.start
       while tick < end {
+        invariant flash.start <= tick <= end
+        invariant are_of_lit_passes(frame, glimpses) and total_ticks(glimpses) <= tick
         decreases end - tick
 
         gaze = offset_at(velocity, tick, frame_ticks)
@@ -109,15 +115,106 @@ fn glimpses_of(frame: Frame, color: Color, velocity: Velocity) -> List<Glimpse> 
   glimpses
 }
 
-// Adds a batch of glimpses to row y of the view. `planes` is scratch space.
+// Adds up each color's glimpses, for every cell of the view.
+fn expose(frame: Frame, glimpses: [List<Glimpse>]) -> List<u32> {
+  proved require every each in glimpses { can_be_added(frame, each) }
+  claim result.size == 3 * frame.height * frame.width
+  claim every at, sum in result { sum == caught_at(frame, glimpses, at) }
+
+  var ticks = List.filled(3 * frame.height * frame.width, u32(0))
+  ticks.parallel_chunks(batch_rows * frame.width, (start, edit rows) => {
+    invariant every at in 0..min(start, ticks.size) { ticks[at] == caught_at(frame, glimpses, at) }
+    invariant every at in start..ticks.size { ticks[at] == 0 }
+
+    prove start % frame.width == 0 and rows.size % frame.width == 0
+    expose_rows(frame, glimpses, start / frame.width, edit rows)
+  })
+
+  ticks
+}
+
+// Does that for some of the rows, which are numbered through red, green and then blue.
+fn expose_rows(frame: Frame, glimpses: [List<Glimpse>], first_row: Size, edit rows: [u32]) {
+  proved require every each in glimpses { can_be_added(frame, each) }
+  proved require rows.size % frame.width == 0
+  claim every at, sum in rows {
+    if (old rows)[at] == 0 {
+      sum == caught_at(frame, glimpses, first_row * frame.width + at)
+    }
+  }
+
+  (width, height) = (frame.width, frame.height)
+  var planes = List.filled(batch_glimpses * plane_words(width), u64(0))
+  for i in 0..rows.size / width {
+    invariant every at in 0..i * width {
+      if (old rows)[at] == 0 {
+        rows[at] == caught_at(frame, glimpses, first_row * width + at)
+      }
+    }
+
+    invariant rows[i * width..] == (old rows)[i * width..]
+
+    row = first_row + i
+    expose_row(frame, glimpses[row / height], row % height, edit planes, edit rows.chunk(i, width))
+    prove every at in i * width..i * width + width {
+      if (old rows)[at] == 0 {
+        rows[at] == caught_at(frame, glimpses, first_row * width + at)
+      }
+    } by {
+      cell_is_in_row(frame, glimpses, row, at - i * width)
+    }
+  }
+}
+
+// Adds one color's glimpses to row y of the view. `planes` is scratch space.
 fn expose_row(frame: Frame, glimpses: [Glimpse], y: Int, edit planes: [u64], edit row: [u32]) {
+  proved require can_be_added(frame, glimpses), row.size == frame.width
+
+  // The glimpses last no longer than a frame, so a sum that starts from 0 never wraps.
+  claim every x, sum in row {
+    if (old row)[x] == 0 { sum == caught(frame, glimpses, x, y) }
+  }
+
+  spec var done = 0
+  for batch in glimpses.chunks(batch_glimpses) {
+    invariant 0 <= done <= glimpses.size
+      and _rest.remaining() == glimpses[done..].chunks(batch_glimpses).remaining()
+    invariant every x, sum in row {
+      sum == wrapped((old row)[x] + caught(frame, glimpses[..done], x, y))
+    }
+
+    add_batch(frame, batch, y, edit planes, edit row)
+    spec done += batch.size
+  }
+}
+
+// Shifts the planes of a batch of glimpses to where the eye is looking, and adds them to the row.
+fn add_batch(frame: Frame, glimpses: [Glimpse], y: Int, edit planes: [u64], edit row: [u32]) {
+  proved require row.size == frame.width, are_of_lit_passes(frame, glimpses)
+  claim every x, ticks in row {
+    ticks == wrapped((old row)[x] + caught(frame, glimpses, x, y))
+  }
+
   stride = plane_words(frame.width)
   var weights = [u32(0); batch_glimpses], count = 0
-  for glimpse in glimpses {
+  for done, glimpse in glimpses {
+    invariant 0 <= count <= batch_glimpses
+    invariant every x in 0..frame.width {
+      lit_weight(planes, stride, weights[..count], x) == caught(frame, glimpses[..done], x, y)
+    }
+
     screen_y = y + glimpse.gaze.y
     if 0 <= screen_y < frame.height {
       plane = frame.plane(glimpse.pass_number, glimpse.bit, screen_y)
+      spec before = planes
       shift(plane, glimpse.gaze.x, edit planes.chunk(count, stride))
+      prove every x in 0..frame.width {
+        lit_weight(planes, stride, weights[..count], x)
+          == lit_weight(before, stride, weights[..count], x)
+      } by {
+        later_planes_add_nothing(planes, before, stride, weights[..count], x)
+      }
+
       weights[count] = glimpse.ticks
       count += 1
     }
@@ -128,9 +225,19 @@ fn expose_row(frame: Frame, glimpses: [Glimpse], y: Int, edit planes: [u64], edi
 
 // Adds each plane's weight to the cells whose bits are set in it.
 simd fn add_planes(planes: [u64], weights: [u32], edit row: [u32]) {
+  claim every x, ticks in row {
+    ticks == wrapped((old row)[x] + lit_weight(planes, plane_words(row.size), weights, x))
+  }
+
   stride = plane_words(row.size)
   whole_words = row.size / word_bits
   for word in 0..whole_words {
+    invariant every x, ticks in row {
+      gain = if x < word * word_bits { lit_weight(planes, stride, weights, x) } else { 0 }
+      ticks == wrapped((old row)[x] + gain)
+    }
+
+    proof weights_from_word(planes, stride, weights, word)
     add_words(planes[word..], stride, weights, edit row.chunk(word, word_bits))
   }
 
@@ -138,32 +245,58 @@ simd fn add_planes(planes: [u64], weights: [u32], edit row: [u32]) {
   if not rest.is_empty() {
     var padded = [u32(0); word_bits]
     padded[..rest.size].copy_from(rest)
+    proof weights_from_word(planes, stride, weights, whole_words)
     add_words(planes[whole_words..], stride, weights, edit padded)
     rest.copy_from(padded[..rest.size])
   }
 }
 
-// Does that for 64 cells, whose sums stay in vector registers. A cell sees one mirror at a time, so
-// its sum is at most the frame's ticks, and never wraps.
+// Does that for 64 cells, whose sums stay in vector registers. The adds have no guards, since
+// `expose_row` proves that a cell's sum never wraps.
 inline fn add_words(words: [u64], stride: Size, weights: [u32], edit cells: [u32]) {
   require cells.size == word_bits
+  claim every k, ticks in cells {
+    ticks == wrapped((old cells)[k] + lit_weight(words, stride, weights, k))
+  }
 
   var sums = [[u32(0); 16]; 4]
   for part in 0..4 {
-    for k in 0..16 { sums[part][k] = cells[16 * part + k] }
+    invariant every at in 0..16 * part { sums[at / 16][at % 16] == cells[at] }
+
+    for k in 0..16 {
+      invariant every at in 0..16 * part + k { sums[at / 16][at % 16] == cells[at] }
+
+      sums[part][k] = cells[16 * part + k]
+    }
   }
 
   for i, weight in weights {
+    invariant every at in 0..word_bits {
+      sums[at / 16][at % 16] == wrapped(cells[at] + lit_weight(words, stride, weights[..i], at))
+    }
+
     word = words[i * stride]
+    spec before = sums
     for part in 0..4 {
+      invariant has_added(sums, before, word, weight, 16 * part)
+
       lit = u16.wrap(word >> (16 * part))
       for k in 0..16 {
+        invariant has_added(sums, before, word, weight, 16 * part + k)
+
+        prove ((lit >> k) & 1 == 1) == has_bit(word, 16 * part + k) by bits
         sums[part][k] = sums[part][k] +% (if (lit >> k) & 1 == 1 { weight } else { 0 })
       }
     }
   }
 
   for part in 0..4 {
-    for k in 0..16 { cells[16 * part + k] = sums[part][k] }
+    invariant every at in 0..16 * part { cells[at] == sums[at / 16][at % 16] }
+
+    for k in 0..16 {
+      invariant every at in 0..16 * part + k { cells[at] == sums[at / 16][at % 16] }
+
+      cells[16 * part + k] = sums[part][k]
+    }
   }
 }

@@ -30,6 +30,11 @@ pub data Pass { window: Window, unit: Ticks, flashes: List<Flash> }
 // the first flash, which is longer than all the others together.
 pub fn Pass.middle(self) -> Ticks { @window.start + @flashes.sum(flash => flash.ticks) / 2 }
 
+// The tick at which the first `count` flashes are over.
+pub spec fn Pass.end_of_first(self, count: Int) -> Int {
+  if @flashes.get(count - 1) is some(flash) { flash.start + flash.ticks } else { @window.start }
+}
+
 // Whether the last flash ends before the spoke, and the next window's first plane is loaded in
 // time.
 pub fn fits(window: Window, load_ticks: Ticks, depth: Depth, unit: Ticks) -> Bool {

@@ -92,6 +92,11 @@ pub fn Schedule.new(take wheel: Wheel, load_ticks: Ticks) -> Schedule fails NoTi
 // of.
 pub fn Schedule.lit_ticks(self, level: u8) -> Int { @unit * (Int(level) >> (level_bits - @depth)) }
 
+// The tick at which a pass's window begins, or after the last pass, the end of the frame.
+pub spec fn Schedule.start_of(self, pass_number: Int) -> Int {
+  if @passes.get(pass_number) is some(pass) { pass.window.start } else { @wheel.frame_ticks }
+}
+
 // A window, and the longest unit that it has time for.
 data Room { window: Window, unit: Ticks }
 

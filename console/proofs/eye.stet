@@ -1,0 +1,93 @@
+// Follows the light from the frame's ticks, through its glimpses, to the sums in an eye's view.
+
+part of eye
+
+// What 32 bits keep of a sum.
+spec fn wrapped(sum: Int) -> Int { sum % (1 << 32) }
+
+// The weights of the planes that have mirror x on. A plane begins every `stride` words.
+spec fn lit_weight(planes: [u64], stride: Int, weights: [u32], x: Int) -> Int {
+  claim result >= 0
+
+  weight = weights.last() else return 0
+  last = weights.size - 1
+  lit_weight(planes, stride, weights[..last], x)
+    + if is_on(planes, word_bits * last * stride + x) { Int(weight) } else { 0 }
+}
+
+// Whether the first `count` of 64 sums have taken the weight where `word` has their bit.
+spec fn has_added(
+  sums: [[u32; 16]; 4],
+  before: [[u32; 16]; 4],
+  word: u64,
+  weight: u32,
+  count: Int,
+) -> Bool {
+  every at in 0..word_bits {
+    gain = if at < count and has_bit(word, at) { Int(weight) } else { 0 }
+    sums[at / 16][at % 16] == wrapped(before[at / 16][at % 16] + gain)
+  }
+}
+
+proof fn weights_from_word(planes: [u64], stride: Size, weights: [u32], word: Size) {
+  claim word > planes.size or every k in 0..word_bits {
+    lit_weight(planes[word..], stride, weights, k)
+      == lit_weight(planes, stride, weights, word_bits * word + k)
+  }
+
+  if weights.size > 0 {
+    weights_from_word(planes, stride, weights[..weights.size - 1], word)
+  }
+}
+
+proof fn later_planes_add_nothing(a: [u64], b: [u64], stride: Size, weights: [u32], x: Int) {
+  spec used = weights.size * stride
+
+  require 0 <= x < word_bits * stride, used <= a.size, used <= b.size, a[..used] == b[..used]
+
+  claim lit_weight(a, stride, weights, x) == lit_weight(b, stride, weights, x)
+
+  if weights.size > 0 {
+    later_planes_add_nothing(a, b, stride, weights[..weights.size - 1], x)
+  }
+}
+
+spec fn total_ticks(glimpses: [Glimpse]) -> Int { glimpses.sum(glimpse => glimpse.ticks) }
+
+spec fn are_of_lit_passes(frame: Frame, glimpses: [Glimpse]) -> Bool {
+  every glimpse in glimpses {
+    frame.schedule.passes.get(glimpse.pass_number) is some(pass) and pass.unit > 0
+  }
+}
+
+// The light that these glimpses give one cell of the view.
+spec fn caught(frame: Frame, glimpses: [Glimpse], x: Int, y: Int) -> Int {
+  claim 0 <= result <= total_ticks(glimpses)
+
+  glimpses.sum(glimpse => if is_lit_in(frame, glimpse, x, y) { Int(glimpse.ticks) } else { 0 })
+}
+
+spec fn is_lit_in(frame: Frame, glimpse: Glimpse, x: Int, y: Int) -> Bool {
+  frame.schedule.passes.get(glimpse.pass_number) is some(pass)
+    and frame.wants(pass, glimpse.bit, x + glimpse.gaze.x, y + glimpse.gaze.y)
+}
+
+// A cell sees one mirror at a time, so its glimpses last no longer than the frame.
+spec fn can_be_added(frame: Frame, glimpses: [Glimpse]) -> Bool {
+  are_of_lit_passes(frame, glimpses) and total_ticks(glimpses) <= frame.schedule.wheel.frame_ticks
+}
+
+// The light that belongs at this index of a view's ticks.
+spec fn caught_at(frame: Frame, glimpses: [List<Glimpse>], at: Int) -> Int {
+  opaque
+
+  row = at / frame.width
+  of_color = glimpses.get(row / frame.height) else return 0
+  caught(frame, of_color, at % frame.width, row % frame.height)
+}
+
+proof fn cell_is_in_row(frame: Frame, glimpses: [List<Glimpse>], row: Int, x: Int) {
+  require 0 <= row, row / frame.height < glimpses.size, 0 <= x < frame.width
+  claim caught_at(frame, glimpses, row * frame.width + x)
+    == caught(frame, glimpses[row / frame.height], x, row % frame.height)
+}
