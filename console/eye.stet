@@ -7,10 +7,10 @@ part proofs/eye
 
 import ./bitplanes { is_on, plane_words, shift, word_bits }
 import ./color { Color }
-import ./frame { Frame }
-import ./motion { Point, Velocity, next_move, offset_at }
+import ./frame { Frame, only_one_flash_shows }
+import ./motion { Point, Velocity, next_move, offset_at, never_turns_back, travel }
 import ./pass { Bit }
-import ./picture { Picture, Side }
+import ./picture { Picture, Side, index_of }
 
 // How many rows one core adds up at a time.
 const batch_rows = 32
@@ -34,9 +34,21 @@ pub type Exposure {
 data Glimpse { pass_number: Size, bit: Bit, gaze: Point, ticks: u32 }
 
 pub fn Eye.watch(self, frame: Frame) -> Exposure {
-  velocity = if self is :tracking(followed) { followed } else { Velocity {} }
-  glimpses = Color.all.map(color => glimpses_of(frame, color, velocity))
+  claim result.width == frame.width and result.height == frame.height
+
+  // A cell counts each tick at which the mirror that it's looking at is lit, and no other.
+  claim every color: Color {
+    every y in 0..frame.height {
+      every x in 0..frame.width {
+        result.lit_ticks(x, y, color)
+          == @seen_until(frame, color, x, y, frame.schedule.wheel.frame_ticks)
+      }
+    }
+  }
+
+  glimpses = Color.all.map(color => glimpses_of(frame, color, self))
   ticks = expose(frame, glimpses)
+  proof view_is_complete(frame, self, glimpses, ticks)
 
   Exposure {
     width: frame.width,
@@ -44,6 +56,21 @@ pub fn Eye.watch(self, frame: Frame) -> Exposure {
     white_ticks: frame.schedule.lit_ticks(255),
     ticks,
   }
+}
+
+// The light that a cell of the view has had before the tick `end`.
+pub spec fn Eye.seen_until(self, frame: Frame, color: Color, x: Int, y: Int, end: Int) -> Int {
+  range_list(0, end).count(tick => @sees(frame, color, x, y, tick))
+}
+
+pub spec fn Eye.sees(self, frame: Frame, color: Color, x: Int, y: Int, tick: Int) -> Bool {
+  (right, down) = @gaze_at(tick, frame.schedule.wheel.frame_ticks)
+  frame.sends(color, x + right, y + down, tick)
+}
+
+spec fn Eye.gaze_at(self, tick: Int, frame_ticks: Int) -> (Int, Int) {
+  :tracking(velocity) = self else return (0, 0)
+  (travel(velocity.x, tick, frame_ticks), travel(velocity.y, tick, frame_ticks))
 }
 
 pub fn Exposure.lit_ticks(self, x: Int, y: Int, color: Color) -> Int {
@@ -78,38 +105,55 @@ simd fn to_levels(ticks: [u32], white_ticks: Int, edit levels: [u8]) {
 }
 
 // Cuts one color's flashes wherever the eye moves on by a pixel.
-fn glimpses_of(frame: Frame, color: Color, velocity: Velocity) -> List<Glimpse> {
+fn glimpses_of(frame: Frame, color: Color, eye: Eye) -> List<Glimpse> {
   claim can_be_added(frame, result)
+  claim add_up(result, frame, eye, color, frame.schedule.wheel.frame_ticks)
 
+  velocity = if eye is :tracking(followed) { followed } else { Velocity {} }
   frame_ticks = frame.schedule.wheel.frame_ticks
   var glimpses = List<Glimpse>()
   for pass_number, pass in frame.schedule.passes {
     invariant are_of_lit_passes(frame, glimpses)
     invariant total_ticks(glimpses) <= frame.schedule.start_of(pass_number)
+    invariant add_up(glimpses, frame, eye, color, frame.schedule.start_of(pass_number))
 
-    if pass.window.color != color { continue }
+    if pass.window.color != color {
+      proof dark_adds_nothing(glimpses, frame, eye, color, pass.window.start, pass.window.spoke_end)
+      continue
+    }
 
     for done, flash in pass.flashes {
       invariant are_of_lit_passes(frame, glimpses)
       invariant total_ticks(glimpses) <= pass.end_of_first(done)
+      invariant add_up(glimpses, frame, eye, color, pass.end_of_first(done))
 
+      proof dark_adds_nothing(glimpses, frame, eye, color, pass.end_of_first(done), flash.start)
       end = flash.start + flash.ticks
       var tick = flash.start
       while tick < end {
         invariant flash.start <= tick <= end
         invariant are_of_lit_passes(frame, glimpses) and total_ticks(glimpses) <= tick
+        invariant add_up(glimpses, frame, eye, color, tick)
         decreases end - tick
 
         gaze = offset_at(velocity, tick, frame_ticks)
 
         // An eye that has left the screen never comes back.
-        if gaze.x.abs() >= frame.width or gaze.y.abs() >= frame.height { return glimpses }
+        if gaze.x.abs() >= frame.width or gaze.y.abs() >= frame.height {
+          proof nothing_after_leaving(glimpses, frame, eye, color, tick)
+          return glimpses
+        }
 
         until = min(end, next_move(velocity, tick, frame_ticks))
-        glimpses.push(Glimpse { pass_number, bit: flash.bit, gaze, ticks: u32(until - tick) })
+        glimpse = Glimpse { pass_number, bit: flash.bit, gaze, ticks: u32(until - tick) }
+        proof glimpse_adds_its_ticks(glimpses, frame, eye, glimpse, done, tick)
+        glimpses.push(glimpse)
         tick = until
       }
     }
+
+    spec dark_from = pass.end_of_first(pass.flashes.size)
+    proof dark_adds_nothing(glimpses, frame, eye, color, dark_from, pass.window.spoke_end)
   }
 
   glimpses

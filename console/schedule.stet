@@ -97,6 +97,14 @@ pub spec fn Schedule.start_of(self, pass_number: Int) -> Int {
   if @passes.get(pass_number) is some(pass) { pass.window.start } else { @wheel.frame_ticks }
 }
 
+// Whether no flash of this color has a tick in from..to.
+pub spec fn Schedule.is_dark(self, color: Color, from: Int, to: Int) -> Bool {
+  every pass in @passes {
+    pass.window.color != color
+      or every flash in pass.flashes { flash.start + flash.ticks <= from or to <= flash.start }
+  }
+}
+
 // A window, and the longest unit that it has time for.
 data Room { window: Window, unit: Ticks }
 

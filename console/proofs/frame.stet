@@ -167,3 +167,15 @@ proof fn drawn_line_holds_row(
     layers_make_the_scene(scene, places[p], tick, frame_ticks, color, x, line.y)
   }
 }
+
+// During a flash, no other has a say in what a mirror sends.
+pub proof fn only_one_flash_shows(frame: Frame, p: Size, f: Size, x: Int, y: Int, tick: Int) {
+  require p < frame.schedule.passes.size, f < frame.schedule.passes[p].flashes.size
+
+  spec pass = frame.schedule.passes[p]
+  spec flash = pass.flashes[f]
+
+  require flash.start <= tick < flash.start + flash.ticks
+
+  claim frame.sends(pass.window.color, x, y, tick) == frame.wants(pass, flash.bit, x, y)
+}
