@@ -1,9 +1,152 @@
-// The timing rules in a user's terms, proved for every Schedule. Nothing here runs.
+// The rules in a user's terms, proved for every schedule, picture and eye. Nothing here runs.
 
 import ./console/color { Color }
-import ./console/pass { Depth, Flash, Pass, follows, is_binary }
+import ./console/eye { Eye, steady_light }
+import ./console/frame { Frame, SpriteMotion, only_one_flash_shows, shown_tick }
+import ./console/pass { Depth, Flash, Pass, follows, has_digit, is_binary }
+import ./console/picture { Picture }
+import ./console/scene { Scene }
 import ./console/schedule { Schedule }
 import ./console/wheel { Ticks, Wheel }
+
+// A mirror that's watched tick by tick is lit, under each color's filter, for one unit for each
+// step of its pixel's level.
+pub fn mirror_is_proportional(
+  schedule: Schedule,
+  picture: Picture,
+  motion: SpriteMotion,
+  color: Color,
+  x: Int,
+  y: Int,
+) -> Int {
+  require 0 <= x < picture.width, 0 <= y < picture.height
+  claim result == schedule.unit * steps(picture.at(x, y).level(color), schedule.depth)
+
+  frame = Frame.new(schedule, Scene { background: picture }, motion)
+  var lit_ticks = 0
+  for tick in 0..schedule.wheel.frame_ticks {
+    invariant lit_ticks == Eye.still.seen_until(frame, color, x, y, tick)
+
+    proof light_has_its_filters_color(frame, x, y, tick)
+    if frame.is_lit(x, y, tick) and schedule.wheel.color_at(tick) == color { lit_ticks += 1 }
+  }
+
+  proof steady_level_is_proportional(Eye.still, frame, color, x, y, picture.level(color, x, y))
+  lit_ticks
+}
+
+// A still eye counts the same.
+pub fn view_is_proportional(
+  schedule: Schedule,
+  picture: Picture,
+  motion: SpriteMotion,
+  color: Color,
+  x: Int,
+  y: Int,
+) -> Int {
+  require 0 <= x < picture.width, 0 <= y < picture.height
+  claim result == schedule.unit * steps(picture.at(x, y).level(color), schedule.depth)
+
+  frame = Frame.new(schedule, Scene { background: picture }, motion)
+  proof steady_level_is_proportional(Eye.still, frame, color, x, y, picture.level(color, x, y))
+  Eye.still.watch(frame).lit_ticks(x, y, color)
+}
+
+// So does any eye, however fast, in a cell that stays over one level for the whole frame. That may
+// be a sprite's level. `Eye.watch` claims that `seen_until` is what `lit_ticks` returns.
+pub proof fn steady_level_is_proportional(
+  eye: Eye,
+  frame: Frame,
+  color: Color,
+  x: Int,
+  y: Int,
+  level: u8,
+) {
+  require stays_over(eye, frame, color, x, y, level)
+  claim eye.seen_until(frame, color, x, y, frame.schedule.wheel.frame_ticks)
+    == frame.schedule.unit * steps(level, frame.schedule.depth)
+
+  seen_in_passes(eye, frame, color, x, y, level, frame.schedule.passes.size)
+  light_is_proportional(frame.schedule, color, level)
+}
+
+// Whether the cell looks at a pixel of the screen that has this level, during all of the color's
+// filters.
+spec fn stays_over(eye: Eye, frame: Frame, color: Color, x: Int, y: Int, level: u8) -> Bool {
+  frame_ticks = frame.schedule.wheel.frame_ticks
+  every pass in frame.schedule.passes {
+    pass.window.color != color or every tick in pass.window.start..pass.window.end {
+      (right, down) = eye.gaze_at(tick, frame_ticks)
+      shown = shown_tick(pass, frame.motion)
+      0 <= x + right < frame.width
+        and 0 <= y + down < frame.height
+        and frame.scene.level_at(shown, frame_ticks, color, x + right, y + down) == level
+    }
+  }
+}
+
+proof fn seen_in_passes(
+  eye: Eye,
+  frame: Frame,
+  color: Color,
+  x: Int,
+  y: Int,
+  level: u8,
+  count: Size,
+) {
+  require stays_over(eye, frame, color, x, y, level), count <= frame.schedule.passes.size
+  claim eye.seen_until(frame, color, x, y, frame.schedule.start_of(count))
+    == lit_in_frame(frame.schedule.passes[..count], color, level)
+
+  if count > 0 {
+    seen_in_passes(eye, frame, color, x, y, level, count - 1)
+    pass = frame.schedule.passes[count - 1]
+    is_shown = pass.window.color == color
+    if is_shown {
+      seen_in_flashes(eye, frame, x, y, level, count - 1, pass.flashes.size)
+    }
+
+    dark_from = if is_shown { pass.end_of_first(pass.flashes.size) } else { pass.window.start }
+    prove frame.schedule.is_dark(color, dark_from, pass.window.spoke_end)
+    steady_light(eye, frame, color, x, y, dark_from, pass.window.spoke_end, false)
+  }
+}
+
+// The light of the first `count` flashes of pass number `p`.
+proof fn seen_in_flashes(eye: Eye, frame: Frame, x: Int, y: Int, level: u8, p: Size, count: Size) {
+  require p < frame.schedule.passes.size
+
+  spec pass = frame.schedule.passes[p]
+  spec color = pass.window.color
+
+  require stays_over(eye, frame, color, x, y, level), count <= pass.flashes.size
+
+  claim eye.seen_until(frame, color, x, y, pass.end_of_first(count))
+    == eye.seen_until(frame, color, x, y, pass.window.start) + lit_by(pass.flashes[..count], level)
+
+  if count > 0 {
+    seen_in_flashes(eye, frame, x, y, level, p, count - 1)
+    flash = pass.flashes[count - 1]
+    (end, is_lit) = (flash.start + flash.ticks, has_digit(level, flash.bit))
+    prove frame.schedule.is_dark(color, pass.end_of_first(count - 1), flash.start)
+    steady_light(eye, frame, color, x, y, pass.end_of_first(count - 1), flash.start, false)
+    prove every tick in flash.start..end { eye.sees(frame, color, x, y, tick) == is_lit } by {
+      (right, down) = eye.gaze_at(tick, frame.schedule.wheel.frame_ticks)
+      only_one_flash_shows(frame, p, count - 1, x + right, y + down, tick)
+    }
+
+    steady_light(eye, frame, color, x, y, flash.start, end, is_lit)
+  }
+}
+
+// A mirror is only lit for the color whose filter is in the light.
+pub proof fn light_has_its_filters_color(frame: Frame, x: Int, y: Int, tick: Int) {
+  claim every color: Color {
+    if frame.sends(color, x, y, tick) { frame.schedule.wheel.color_at(tick) == color }
+  }
+
+  spokes_are_dark(frame.schedule, tick)
+}
 
 // The ticks for which these flashes light a mirror that's given the bits of `level`.
 spec fn lit_by(flashes: [Flash], level: u8) -> Int {

@@ -68,7 +68,8 @@ pub spec fn Eye.sees(self, frame: Frame, color: Color, x: Int, y: Int, tick: Int
   frame.sends(color, x + right, y + down, tick)
 }
 
-spec fn Eye.gaze_at(self, tick: Int, frame_ticks: Int) -> (Int, Int) {
+// How far the view has moved by this tick, to the right and down.
+pub spec fn Eye.gaze_at(self, tick: Int, frame_ticks: Int) -> (Int, Int) {
   :tracking(velocity) = self else return (0, 0)
   (travel(velocity.x, tick, frame_ticks), travel(velocity.y, tick, frame_ticks))
 }
