@@ -1,5 +1,5 @@
 import colorwheel {
-  Color, Frame, Picture, Rgb, Scene, Schedule, Segment, Sprite, SpriteMotion, Wheel,
+  Color, Frame, Picture, Rgb, Scene, Schedule, Segment, Sprite, SpriteMotion, Velocity, Wheel,
 }
 import random
 import ./model
@@ -45,4 +45,21 @@ test "a frame can end with a segment that takes no time" {
   scene = Scene { background: white, sprites: [Sprite { picture: white, x: 0, y: 0 }] }
   frame = Frame.new(Schedule.new(Wheel.new(segments), 0), scene, :between_colors)
   expect frame.is_lit(0, 0, 2) and not frame.is_lit(0, 0, 3)
+}
+
+// The proofs leave out calls that panic, so this tries the largest numbers that a caller can give.
+test "the farthest and fastest sprites don't overflow in the longest frame" {
+  far = [i32.min_value(), i32.max_value()]
+  sprite = Sprite {
+    picture: Picture.filled(2, 2, Rgb(0, 0, 0)),
+    x: each(far),
+    y: each(far),
+    velocity: Velocity { x: each(far), y: each(far) },
+  }
+
+  wheel = Wheel.rgb(0xffff_ffff / 15, 0, turns: 5)
+  scene = Scene { background: Picture.filled(1, 1, Rgb(255, 255, 255)), sprites: [sprite] }
+  frame = Frame.new(Schedule.new(wheel, 0), scene, :between_colors)
+  expect wheel.windows.all(window => frame.is_lit(0, 0, window.start))
+  expect not frame.is_lit(0, 0, Int.min_value()) and not frame.is_lit(0, 0, Int.max_value())
 }
