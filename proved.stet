@@ -144,8 +144,6 @@ pub proof fn light_has_its_filters_color(frame: Frame, x: Int, y: Int, tick: Int
   claim every color: Color {
     if frame.sends(color, x, y, tick) { frame.schedule.wheel.color_at(tick) == color }
   }
-
-  spokes_are_dark(frame.schedule, tick)
 }
 
 // The ticks for which these flashes light a mirror that's given the bits of `level`.

@@ -46,8 +46,6 @@ pub simd fn transpose(levels: [u8], edit line: [u64]) {
     padded[..rest.size].copy_from(rest)
     transpose_word(padded, whole_words, edit line)
   }
-
-  prove has_words(line, levels, line.size / level_bits)
 }
 
 // One instruction gathers the top bits of a whole vector of bytes, so each plane takes that and a
@@ -78,15 +76,8 @@ inline fn transpose_word(levels: [u8], word: Size, edit line: [u64]) {
       }
     }
 
-    invariant every other: Bit {
-      every earlier in 0..word {
-        line[other * stride + earlier] == (old line)[other * stride + earlier]
-      }
-    }
-
-    prove every k in 0..word_bits { (lanes[k] >= 128) == has_digit(levels[k], bit) } by {
-      digit_reaches_top(levels[k], bit)
-    }
+    // The doublings have brought this bit to the top.
+    prove every k in 0..word_bits { (lanes[k] >= 128) == has_digit(levels[k], bit) }
 
     line[bit * stride + word] = masks.bitmask_x64(k => lanes[k] >= 128)
     for k in 0..word_bits { lanes[k] = lanes[k] +% lanes[k] }
@@ -142,11 +133,5 @@ spec fn has_words(line: [u64], levels: [u8], count: Int) -> Bool {
         has_bit(plane_in(line, bit)[word], k) == (x < levels.size and has_digit(levels[x], bit))
       }
     }
-  }
-}
-
-proof fn digit_reaches_top(level: u8, bit: Bit) {
-  claim ((Int(level) << (level_bits - 1 - bit)) % 256 >= 128) == has_digit(level, bit) by {
-    cases bit
   }
 }

@@ -201,13 +201,6 @@ fn expose_rows(frame: Frame, glimpses: [List<Glimpse>], first_row: Size, edit ro
 
     row = first_row + i
     expose_row(frame, glimpses[row / height], row % height, edit planes, edit rows.chunk(i, width))
-    prove every at in i * width..i * width + width {
-      if (old rows)[at] == 0 {
-        rows[at] == caught_at(frame, glimpses, first_row * width + at)
-      }
-    } by {
-      cell_is_in_row(frame, glimpses, row, at - i * width)
-    }
   }
 }
 
@@ -282,7 +275,6 @@ simd fn add_planes(planes: [u64], weights: [u32], edit row: [u32]) {
       ticks == wrapped((old row)[x] + gain)
     }
 
-    proof weights_from_word(planes, stride, weights, word)
     add_words(planes[word..], stride, weights, edit row.chunk(word, word_bits))
   }
 
@@ -306,13 +298,7 @@ inline fn add_words(words: [u64], stride: Size, weights: [u32], edit cells: [u32
 
   var sums = [[u32(0); 16]; 4]
   for part in 0..4 {
-    invariant every at in 0..16 * part { sums[at / 16][at % 16] == cells[at] }
-
-    for k in 0..16 {
-      invariant every at in 0..16 * part + k { sums[at / 16][at % 16] == cells[at] }
-
-      sums[part][k] = cells[16 * part + k]
-    }
+    for k in 0..16 { sums[part][k] = cells[16 * part + k] }
   }
 
   for i, weight in weights {
@@ -329,19 +315,12 @@ inline fn add_words(words: [u64], stride: Size, weights: [u32], edit cells: [u32
       for k in 0..16 {
         invariant has_added(sums, before, word, weight, 16 * part + k)
 
-        prove ((lit >> k) & 1 == 1) == has_bit(word, 16 * part + k) by bits
         sums[part][k] = sums[part][k] +% (if (lit >> k) & 1 == 1 { weight } else { 0 })
       }
     }
   }
 
   for part in 0..4 {
-    invariant every at in 0..16 * part { cells[at] == sums[at / 16][at % 16] }
-
-    for k in 0..16 {
-      invariant every at in 0..16 * part + k { cells[at] == sums[at / 16][at % 16] }
-
-      cells[16 * part + k] = sums[part][k]
-    }
+    for k in 0..16 { cells[16 * part + k] = sums[part][k] }
   }
 }

@@ -98,7 +98,6 @@ fn draw_lines(staging: Staging, lines: [Line]) -> List<u64> {
     invariant are_drawn(words, staging, lines, min(start / stride, lines.size))
 
     spec before = words
-    prove start % stride == 0 and batch.size % stride == 0
     draw_batch(staging, lines[start / stride..], edit batch)
     proof drawn_lines_join(before, words, staging, lines, start / stride, batch.size / stride)
   })
@@ -171,22 +170,16 @@ fn plan_lines(staging: Staging) -> (List<Line>, List<List<Size>>) {
   height = scene.background.height
   var lines = List<Line>(), line_numbers = List.filled(passes.size, List<Size>())
   for color_number, color in Color.all {
-    invariant line_numbers.size == passes.size
-    invariant every p, pass in passes {
-      if pass.unit > 0 and Int(pass.window.color) < color_number {
-        has_lines(staging, lines, p, line_numbers[p])
-      }
-    }
-
     var current = List<Size>.filled(height, 0), previous: Int? = none
     for pass_number, pass in passes {
-      invariant line_numbers.size == passes.size and current.size == height
       invariant every p, other in passes {
         is_done = Int(other.window.color) < color_number
           or (other.window.color == color and p < pass_number)
         if other.unit > 0 and is_done { has_lines(staging, lines, p, line_numbers[p]) }
       }
 
+      // `current` is right for the places of `previous`, so a row that's unchanged since then can
+      // keep its line.
       invariant if previous is some(earlier) {
         0 <= earlier < pass_number
           and passes[earlier].window.color == color

@@ -84,6 +84,4 @@ proof fn stays_until_halfway(speed: Int, tick: Int, later: Int, frame_ticks: Int
   require 0 <= tick <= later, frame_ticks > 0
   require 2 * speed.abs() * later < (2 * travel(speed, tick, frame_ticks).abs() + 1) * frame_ticks
   claim travel(speed, later, frame_ticks) == travel(speed, tick, frame_ticks)
-
-  never_turns_back(speed, tick, later, frame_ticks)
 }

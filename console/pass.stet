@@ -120,9 +120,4 @@ pub spec fn is_binary(pass: Pass, depth: Int) -> Bool {
 pub proof fn valid_pass_has_time(pass: Pass, load_ticks: Ticks, depth: Depth, unit: Int) {
   require is_on_time(pass, load_ticks), is_binary(pass, depth), 1 <= unit <= pass.unit
   claim has_time(pass.window, load_ticks, depth, unit)
-
-  prove every i in 0..depth {
-    pass.flashes[i].start + lead_ticks(load_ticks, depth - i, unit)
-      >= pass.window.start + lead_ticks(load_ticks, depth, unit)
-  }
 }

@@ -67,6 +67,7 @@ pub fn draw_row(scene: Scene, places: [Point], color: Color, y: Int, edit levels
 
   levels.copy_from(scene.background.row(color, y))
   for i, sprite in scene.sprites {
+    // The row has the background, and the sprites so far.
     invariant every x, level in levels { level == layered(scene, places, i, color, x, y) }
 
     sprite_y = y - places[i].y
@@ -161,8 +162,4 @@ pub proof fn unchanged_row_looks_the_same(
   require is_row_unchanged(scene, before, after, y)
   claim layered(scene, before, before.size, color, x, y)
     == layered(scene, after, after.size, color, x, y)
-
-  prove every count in 0..before.size + 1 {
-    layered(scene, before, count, color, x, y) == layered(scene, after, count, color, x, y)
-  }
 }

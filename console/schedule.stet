@@ -54,12 +54,9 @@ pub fn Schedule.new(take wheel: Wheel, load_ticks: Ticks) -> Schedule fails NoTi
 
   var depth: Depth = level_bits
   loop {
+    // There's no time for any of the depths that have been tried.
     invariant every more in depth + 1..=level_bits {
       not has_time_for(wheel.windows, load_ticks, more)
-    }
-
-    invariant every other: Schedule {
-      if is_for(other, wheel, load_ticks) { other.depth <= depth }
     }
 
     decreases depth

@@ -98,11 +98,6 @@ proof fn drawn_lines_join(
   require are_drawn(words[start..end], staging, lines[first..], count)
 
   claim are_drawn(words, staging, lines, first + count)
-
-  prove every n in 0..first { line_in(words, n, stride) == line_in(before, n, stride) }
-  prove every n in first..first + count {
-    line_in(words, n, stride) == line_in(words[start..end], n - first, stride)
-  }
 }
 
 proof fn drawn_lines_hold_scene(
