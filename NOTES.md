@@ -13,6 +13,8 @@
 4. A bitplane is dropped only when time runs short, and the least significant goes first.
 5. The mirrors show exactly the scene that was asked for: transposition loses and moves no bit.
 6. An eye gets each tick of light once, at the place where it was looking during that tick.
+7. The planes that are kept are as bright as there's time for.
+8. A wheel has exactly the segments and turns that were asked for.
 
 ## Other rules
 - A plane can load while the one before it is showing, or during a spoke. A segment's first flash starts with the segment, so its load has to fit in the segment and spoke before.
