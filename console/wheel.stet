@@ -62,7 +62,7 @@ pub fn Wheel.new(segments: [Segment], turns: Int = 1) -> Wheel fails WheelError 
     }
   }
 
-  // This comes before the segments are repeated, so that a huge `turns` can't fill the memory.
+  // This comes before the segments are repeated, so that a refused wheel takes no memory.
   turn_ticks = segments.sum(segment => segment.ticks + segment.spoke_ticks)
   if turn_ticks > max_frame_ticks / turns { fail :frame_too_long }
   proof repeats_in_order(segments, turns)
