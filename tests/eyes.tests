@@ -1,5 +1,6 @@
 import colorwheel {
-  Color, Exposure, Eye, Frame, Picture, Rgb, Scene, Schedule, Sprite, SpriteMotion, Velocity, Wheel,
+  Color, Exposure, Eye, Frame, Picture, Rgb, Scene, Schedule, Segment, Sprite, SpriteMotion,
+  Velocity, Wheel,
 }
 import random
 import ./model
@@ -38,6 +39,20 @@ test "a tracked sprite has fringes, unless it moves between colors, and then a s
   moved = Frame.new(schedule, scene, :between_colors)
   expect hues(Eye.still.watch(moved)) == "......rryyWWccbb.."
   expect hues(Eye.tracking(velocity).watch(moved)) == "......WWWWWW......"
+}
+
+test "a fast wheel with two greens has only narrow fringes" {
+  colors: List<Color> = [:red, :green, :blue, :green]
+  wheel = Wheel.new(colors.map(color => Segment { color, ticks: 468, spoke_ticks: 52 }), turns: 8)
+  velocity = Velocity { x: 8 }
+  scene = Scene {
+    background: Picture.filled(12, 1, black),
+    sprites: [Sprite { picture: Picture.filled(1, 1, white), x: 10, y: 0, velocity }],
+  }
+
+  // The eye moves a pixel in each turn, so the colors can't land more than a pixel apart.
+  seen = Eye.tracking(velocity).watch(Frame.new(Schedule.new(wheel, 10), scene, :between_frames))
+  expect hues(seen) == "..cWWWWWWWr."
 }
 
 test "a falling dot leaves no ghost in the rows that it has passed" {
