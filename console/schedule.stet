@@ -52,6 +52,11 @@ pub fn Schedule.new(take wheel: Wheel, load_ticks: Ticks) -> Schedule fails NoTi
     }
   }
 
+  // No color's light bunches in a part of the frame.
+  claim if succeeds {
+    is_spread_evenly(result.passes, measure(wheel.windows, load_ticks, result.depth), result.unit)
+  }
+
   var depth: Depth = level_bits
   loop {
     // There's no time for any of the depths that have been tried.
@@ -144,11 +149,12 @@ fn tightest_color(rooms: [Room]) -> Color {
 // first windows instead would bunch the light together, and waste a fast wheel.
 fn share_out(rooms: [Room], load_ticks: Ticks, depth: Depth, unit: Ticks) -> List<Pass> {
   proved require every room in rooms { is_usable(room, load_ticks, depth) }
-  proved require every color: Color { unit <= total_room(rooms, color) }
+  proved require every color: Color { 1 <= unit <= total_room(rooms, color) }
   claim result.size == rooms.size
   claim every i, pass in result { pass.window == rooms[i].window }
   claim every pass in result { is_on_time(pass, load_ticks) and is_binary(pass, depth) }
   claim every color: Color { total_unit(result, color) == unit }
+  claim is_spread_evenly(result, rooms, unit)
 
   var passes = List<Pass>(), unit_left = [Int(unit); 3]
   var room_left = [capacity(rooms, :red), capacity(rooms, :green), capacity(rooms, :blue)]
@@ -184,6 +190,18 @@ pub spec fn total_unit(passes: [Pass], color: Color) -> Int {
 
 spec fn total_room(rooms: [Room], color: Color) -> Int {
   rooms.sum(room => if room.window.color == color { Int(room.unit) } else { 0 })
+}
+
+// Whether each color's light keeps pace with its room. After any number of the passes, their units
+// add up to less than 1 away from the exact share of `unit` for the room that has gone by.
+spec fn is_spread_evenly(passes: [Pass], rooms: [Room], unit: Int) -> Bool {
+  passes.size <= rooms.size and every color: Color {
+    all_room = total_room(rooms, color)
+    every count in 0..passes.size + 1 {
+      shown = total_unit(passes[..count], color)
+      (shown * all_room - unit * total_room(rooms[..count], color)).abs() < all_room
+    }
+  }
 }
 
 spec fn is_usable(room: Room, load_ticks: Int, depth: Int) -> Bool {

@@ -1,5 +1,7 @@
 import ./wheel { Segment, max_frame_ticks }
 
+type Turns = Int where 1 <= it <= 12
+
 fn segment(color: Color, ticks: Ticks) -> Segment { Segment { color, ticks, spoke_ticks: 5 } }
 
 test "a slow wheel shows all eight planes" {
@@ -41,6 +43,13 @@ test "the tightest color sets the unit, and the others share it among their wind
   ])
 
   expect Schedule.new(wheel, 0).passes.map(pass => pass.unit) == [4, 6, 2, 0, 6]
+}
+
+test "every turn gives the same light" (more: List<(Color, u16)>, ticks: u16, turns: Turns) {
+  segments = Color.all.map(color => segment(color, Int(ticks) + 1))
+    + more.map(((color, length)) => segment(color, length))
+  units = Schedule.new(Wheel.new(segments, turns), 3).passes.map(pass => pass.unit)
+  expect units == units[..segments.size].repeat(turns)
 }
 
 test "a refusal names the color that has no time" {
