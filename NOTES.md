@@ -15,10 +15,12 @@
 6. An eye gets each tick of light once, at the place where it was looking during that tick.
 7. The planes that are kept are as bright as there's time for.
 8. A wheel has exactly the segments and turns that were asked for.
+9. Each color's light is spread through the frame as its segments are, so every turn gives the same light.
 
 ## Other rules
 - A plane can load while the one before it is showing, or during a spoke. A segment's first flash starts with the segment, so its load has to fit in the segment and spoke before.
 - A segment that's too short for all the kept planes stays dark, if another of its color has time for them.
+- A color's segments share its light in whole ticks a level, in proportion to what each has time for. So one whose share is under a tick may stay dark too.
 - A wheel turns a whole number of times in a frame, and gives some time to each color. A frame lasts at most 2^32 - 1 ticks, since light is counted in 32 bits.
 - Velocities are whole pixels per frame. Within a frame, positions are rounded to the nearest pixel, and a half goes away from the start.
 - A sprite that moves between colors is shown where it would be when half of the segment's light has gone out. Backgrounds don't move.

@@ -156,32 +156,27 @@ fn share_out(rooms: [Room], load_ticks: Ticks, depth: Depth, unit: Ticks) -> Lis
   claim every color: Color { total_unit(result, color) == unit }
   claim is_spread_evenly(result, rooms, unit)
 
-  var passes = List<Pass>(), unit_left = [Int(unit); 3]
-  var room_left = [capacity(rooms, :red), capacity(rooms, :green), capacity(rooms, :blue)]
+  all_room = [capacity(rooms, :red), capacity(rooms, :green), capacity(rooms, :blue)]
+  var passes = List<Pass>(), carry = [0; 3]
   for done, room in rooms {
-    // What's left of each color's unit always fits in the windows that are left.
+    // What a share loses in rounding down is carried to the next window of its color.
     invariant every color: Color {
-      total_unit(passes, color) + unit_left[Int(color)] == unit
-        and total_room(rooms[done..], color) == room_left[Int(color)]
-        and 0 <= unit_left[Int(color)] <= room_left[Int(color)]
+      0 <= carry[Int(color)] < all_room[Int(color)]
+        and total_unit(passes, color) * all_room[Int(color)] + carry[Int(color)]
+          == unit * total_room(rooms[..done], color)
     }
 
+    invariant is_spread_evenly(passes, rooms, unit)
+
     channel = Int(room.window.color)
-    share = fair_share(unit_left[channel], room.unit, room_left[channel])
+    due = unit * room.unit + carry[channel]
+    share = due / all_room[channel]
+    prove share <= room.unit  // The carry never makes a share too long for its window.
     passes.push(lay_out(room.window, load_ticks, depth, share))
-    unit_left[channel] -= share
-    room_left[channel] -= room.unit
+    carry[channel] = due % all_room[channel]
   }
 
   passes
-}
-
-// Returns the part of `amount` for a place that has `room` out of `all_room`.
-fn fair_share(amount: Int, room: Int, all_room: Int) -> Int {
-  require 0 <= amount <= all_room, 0 <= room <= all_room
-  claim 0 <= result <= min(amount, room) and amount - result <= all_room - room
-
-  if room == 0 { 0 } else { amount * room / all_room }
 }
 
 pub spec fn total_unit(passes: [Pass], color: Color) -> Int {
