@@ -70,6 +70,7 @@ pub fn lay_out(window: Window, load_ticks: Ticks, depth: Depth, unit: Ticks) -> 
   claim result.window == window and result.unit == unit
   claim is_on_time(result, load_ticks)
   claim is_binary(result, depth)
+  claim is_prompt(result, load_ticks)
 
   if unit == 0 { return Pass { window, unit, flashes: [] } }
 
@@ -107,6 +108,14 @@ pub spec fn is_on_time(pass: Pass, load_ticks: Int) -> Bool {
 // Whether `later` starts after `earlier` has ended, and after there's been time to load it.
 pub spec fn follows(earlier: Flash, later: Flash, load_ticks: Int) -> Bool {
   later.start >= earlier.start + earlier.ticks and later.start >= earlier.start + load_ticks
+}
+
+// Whether the first flash starts with the window, and each other one waits only for its load.
+pub spec fn is_prompt(pass: Pass, load_ticks: Int) -> Bool {
+  every i, flash in pass.flashes {
+    earliest = if i == 0 { pass.window.start } else { pass.flashes[i - 1].start + load_ticks }
+    flash.start == max(earliest, pass.end_of_first(i))
+  }
 }
 
 // Whether the pass is dark, or shows each of the top `depth` planes for its weight in units.

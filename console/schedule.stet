@@ -2,7 +2,7 @@
 
 import ./color { Color }
 import ./pass {
-  Depth, Pass, has_time, is_binary, is_on_time, lay_out, level_bits, longest_unit,
+  Depth, Pass, has_time, is_binary, is_on_time, is_prompt, lay_out, level_bits, longest_unit,
   valid_pass_has_time,
 }
 import ./wheel { Ticks, Wheel, Window }
@@ -50,6 +50,10 @@ pub fn Schedule.new(take wheel: Wheel, load_ticks: Ticks) -> Schedule fails NoTi
     if is_for(other, wheel, load_ticks) {
       succeeds and is_no_better(other, result.depth, result.unit)
     }
+  }
+
+  claim if succeeds {
+    every pass in result.passes { is_prompt(pass, load_ticks) }
   }
 
   // No color's light bunches in a part of the frame.
@@ -153,6 +157,7 @@ fn share_out(rooms: [Room], load_ticks: Ticks, depth: Depth, unit: Ticks) -> Lis
   claim result.size == rooms.size
   claim every i, pass in result { pass.window == rooms[i].window }
   claim every pass in result { is_on_time(pass, load_ticks) and is_binary(pass, depth) }
+  claim every pass in result { is_prompt(pass, load_ticks) }
   claim every color: Color { total_unit(result, color) == unit }
   claim is_spread_evenly(result, rooms, unit)
 
