@@ -35,6 +35,7 @@ pub type Schedule {
 // `load_ticks` is how long the mirrors take to load one plane.
 pub fn Schedule.new(take wheel: Wheel, load_ticks: Ticks) -> Schedule fails NoTime {
   claim succeeds == has_time_for(wheel.windows, load_ticks, 1)
+  claim if fails NoTime { color } { not can_show(wheel.windows, load_ticks, 1, color) }
   claim if succeeds {
     identical(result.wheel, wheel) and result.load_ticks == load_ticks
   }

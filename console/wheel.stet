@@ -55,6 +55,10 @@ pub fn Wheel.new(segments: [Segment], turns: Int = 1) -> Wheel fails WheelError 
       and every i, window in result.windows { is_passage_of(window, segments[i % segments.size]) }
   }
 
+  claim if fails :no_turns { turns < 1 }
+  claim if fails :missing_color(color) { not has_color(segments, color) }
+  claim if fails :frame_too_long { turns * total_ticks(segments) > max_frame_ticks }
+
   if turns < 1 { fail :no_turns }
   for color in Color.all {
     if not segments.any(segment => segment.color == color and segment.ticks > 0) {
@@ -110,9 +114,11 @@ spec fn is_passage_of(window: Window, segment: Segment) -> Bool {
 }
 
 spec fn has_every_color(segments: [Segment]) -> Bool {
-  every color: Color {
-    any segment in segments { segment.color == color and segment.ticks > 0 }
-  }
+  every color: Color { has_color(segments, color) }
+}
+
+spec fn has_color(segments: [Segment], color: Color) -> Bool {
+  any segment in segments { segment.color == color and segment.ticks > 0 }
 }
 
 spec fn total_ticks(segments: [Segment]) -> Int {
