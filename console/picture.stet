@@ -88,9 +88,22 @@ pub fn Picture.from_rgb_bytes(width: Side, height: Side, bytes: [u8]) -> Picture
 
 // Returns the bytes that `from_rgb_bytes` reads.
 pub fn Picture.rgb_bytes(self) -> List<u8> {
+  claim result.size == 3 * @width * @height
+  claim every y in 0..@height {
+    every x in 0..@width {
+      at = 3 * (y * @width + x)
+      @has_shade(x, y, Rgb(result[at], result[at + 1], result[at + 2]))
+    }
+  }
+
+  area = @width * @height
   var bytes = List.filled(@levels.size, u8(0))
   for channel in 0..3 {
-    for at, level in @levels.chunk(channel, @width * @height) { bytes[3 * at + channel] = level }
+    invariant every done in 0..channel {
+      every i in 0..area { bytes[3 * i + done] == @levels[done * area + i] }
+    }
+
+    for at, level in @levels.chunk(channel, area) { bytes[3 * at + channel] = level }
   }
 
   bytes
