@@ -3,7 +3,7 @@
 import ./console/color { Color }
 import ./console/eye { Eye, steady_light }
 import ./console/frame { Frame, SpriteMotion, only_one_flash_shows, shown_tick }
-import ./console/pass { Depth, Flash, Pass, follows, has_digit, is_binary }
+import ./console/pass { Depth, Flash, Pass, follows, has_digit, has_time, is_binary }
 import ./console/picture { Picture }
 import ./console/scene { Scene }
 import ./console/schedule { Schedule }
@@ -232,6 +232,10 @@ pub fn schedule_with_time_to_spare(wheel: Wheel, load_ticks: Ticks) -> Schedule 
   }
 
   claim succeeds and result.depth == 8
+
+  prove every window in wheel.windows {
+    if window.end - window.start >= 255 + 8 * load_ticks { has_time(window, load_ticks, 8, 1) }
+  }
 
   Schedule.new(wheel, load_ticks)
 }
