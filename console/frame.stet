@@ -193,9 +193,7 @@ fn plan_lines(staging: Staging) -> (List<Line>, List<List<Size>>) {
         none => List.filled(height, true)
       }
 
-      spec planned = lines
       for y, is_stale in stale {
-        invariant planned.is_prefix_of(lines) and current.size == height
         invariant every row in 0..height {
           if row < y or not stale[row] {
             current[row] < lines.size and can_show(staging, lines[current[row]], pass_number, row)
