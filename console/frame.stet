@@ -54,7 +54,7 @@ pub spec fn Frame.wants(self, pass: Pass, bit: Bit, x: Int, y: Int) -> Bool {
 
 pub spec fn shown_tick(pass: Pass, motion: SpriteMotion) -> Int {
   if motion is :between_frames { return 0 }
-  pass.window.start + pass.flashes.sum(flash => flash.ticks) / 2
+  pass.half_lit_tick()
 }
 
 // The scene, and where each of the passes has its sprites.

@@ -26,9 +26,32 @@ pub data Flash { bit: Bit, start: Ticks, ticks: Ticks }
 // takes twice as long as the next. A window that stays dark has no flashes, and a unit of 0.
 pub data Pass { window: Window, unit: Ticks, flashes: List<Flash> }
 
-// Returns the tick at which a white pixel has given half of this pass's light. That's always during
-// the first flash, which is longer than all the others together.
-pub fn Pass.middle(self) -> Ticks { @window.start + @flashes.sum(flash => flash.ticks) / 2 }
+// Returns the tick at which a white pixel has given half of this pass's light. Waits between
+// flashes don't count. For a dark pass, it's the start of the window.
+pub fn Pass.middle(self) -> Ticks {
+  claim result == @half_lit_tick()
+
+  var left = @flashes.sum(flash => flash.ticks) / 2
+  for done, flash in @flashes {
+    invariant (lit_tick(@flashes[done..], left) else @window.start) == @half_lit_tick()
+
+    if left < flash.ticks { return flash.start + left }
+    left -= flash.ticks
+  }
+
+  @window.start
+}
+
+pub spec fn Pass.half_lit_tick(self) -> Int {
+  lit_tick(@flashes, @flashes.sum(flash => flash.ticks) / 2) else @window.start
+}
+
+// The tick that has this number, when the ticks of the flashes are numbered from 0.
+spec fn lit_tick(flashes: [Flash], number: Int) -> Int? {
+  first = try flashes.first()
+  if number < first.ticks { return first.start + number }
+  lit_tick(flashes[1..], number - first.ticks)
+}
 
 // The tick at which the first `count` flashes are over.
 pub spec fn Pass.end_of_first(self, count: Int) -> Int {

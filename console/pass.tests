@@ -11,6 +11,19 @@ test "a long flash hides the next load, and a short one waits for it" {
   ]
 }
 
+test "the middle of a pass's light leaves out the waits between its flashes" {
+  window = Window { color: :red, start: 0, end: 40, spoke_end: 40 }
+  flashes = [(7, 0, 8), (6, 10, 4), (5, 20, 4), (3, 30, 1)].map(((bit, start, ticks)) => Flash {
+    bit,
+    start,
+    ticks,
+  })
+
+  expect Pass { window, unit: 1, flashes }.middle() == 10
+  expect lay_out(red_window(16, 2), 3, 4, 1).middle() == 107
+  expect lay_out(red_window(16, 2), 3, 4, 0).middle() == 100
+}
+
 test "a spoke gives time for loading, but not for light" {
   expect fits(red_window(16, 2), 3, 4, 1)
   expect not fits(red_window(16, 1), 3, 4, 1)

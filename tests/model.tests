@@ -1,7 +1,7 @@
 // A slow console that works a pixel and a tick at a time, and has no bitplanes. It takes the times
 // of the flashes from a Schedule, whose rules are proved.
 
-import colorwheel { Color, Rgb, Scene, Schedule, SpriteMotion, Velocity }
+import colorwheel { Color, Pass, Rgb, Scene, Schedule, SpriteMotion, Velocity }
 
 // At one tick, the mirrors show this bit of this color, with the sprites as they are at
 // `sprite_tick`.
@@ -11,14 +11,23 @@ fn showing_at(schedule: Schedule, motion: SpriteMotion, tick: Int) -> Showing? {
   for pass in schedule.passes {
     for flash in pass.flashes {
       if flash.start <= tick < flash.start + flash.ticks {
-        middle = pass.flashes[0].start + pass.unit * ((1 << schedule.depth) - 1) / 2
-        sprite_tick = if motion is :between_colors { middle } else { 0 }
+        sprite_tick = if motion is :between_colors { half_light(pass) } else { 0 }
         return Showing { color: pass.window.color, bit: flash.bit, sprite_tick }
       }
     }
   }
 
   none
+}
+
+// Numbers the ticks of the flashes from 0, and returns the one whose number is half their count.
+pub fn half_light(pass: Pass) -> Int {
+  var ticks = List<Int>()
+  for flash in pass.flashes {
+    for tick in flash.start..flash.start + flash.ticks { ticks.push(tick) }
+  }
+
+  ticks[ticks.size / 2]
 }
 
 fn travel(schedule: Schedule, speed: Int, tick: Int) -> Int {
