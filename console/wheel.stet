@@ -29,7 +29,7 @@ WheelError is Shown {
 
 // All the turns that a wheel makes in one frame.
 pub type Wheel { pub readonly windows: List<Window>, pub readonly frame_ticks: Ticks }
-  claim covers(@windows, @frame_ticks)
+  claim @windows.size > 0 and covers(@windows, @frame_ticks)
 
 // Whether the windows follow each other from tick 0 to `end`, with no gap and no overlap.
 pub spec fn covers(windows: [Window], end: Int) -> Bool {
@@ -93,6 +93,7 @@ pub fn Wheel.rgb(segment_ticks: Ticks, spoke_ticks: Ticks, turns: Int = 1) -> Wh
 }
 
 fn end_to_end(segments: [Segment]) -> Wheel {
+  proved require segments.size > 0
   claim result.windows.size == segments.size and result.frame_ticks == total_ticks(segments)
   claim every i in 0..segments.size { is_passage_of(result.windows[i], segments[i]) }
 
@@ -132,6 +133,44 @@ proof fn repeats_in_order(segments: [Segment], turns: Int) {
   claim every i, segment in segments.repeat(turns) { segment == segments[i % segments.size] }
 
   if turns > 0 { repeats_in_order(segments, turns - 1) }
+}
+
+// Returns how many windows pass before they repeat. So a wheel whose segments repeat within a turn
+// counts as a shorter one that turns more often.
+internal fn Wheel.turn_size(self) -> Size {
+  claim @repeats_after(result)
+  claim every size in 1..result { not @repeats_after(size) }
+
+  count = @windows.size
+  for size in 1..count {
+    if count % size == 0
+        and (every i in size..count { are_alike(@windows[i], @windows[i - size]) }) {
+      return size
+    }
+  }
+
+  count
+}
+
+fn are_alike(a: Window, b: Window) -> Bool {
+  a.color == b.color
+    and a.end - a.start == b.end - b.start
+    and a.spoke_end - a.end == b.spoke_end - b.end
+}
+
+// Whether the frame is a whole number of turns that have the same `size` segments.
+pub spec fn Wheel.repeats_after(self, size: Int) -> Bool {
+  size >= 1 and @windows.size % size == 0 and every i in size..@windows.size {
+    is_passage_of(@windows[i], segment_of(@windows[i - size]))
+  }
+}
+
+spec fn segment_of(window: Window) -> Segment {
+  Segment {
+    color: window.color,
+    ticks: window.end - window.start,
+    spoke_ticks: window.spoke_end - window.end,
+  }
 }
 
 // Returns the filter that's in the light, or none during a spoke or outside the frame.
