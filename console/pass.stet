@@ -22,8 +22,9 @@ pub type Depth = Int where 1 <= it <= level_bits
 // From `start`, and for `ticks`, each mirror is lit if its level has this bit set.
 pub data Flash { bit: Bit, start: Ticks, ticks: Ticks }
 
-// What the mirrors do during one window. The last flash takes `unit` ticks, and each other one
-// takes twice as long as the next. A window that stays dark has no flashes, and a unit of 0.
+// What the mirrors do during one window. The last flash is the shortest, and takes `unit` ticks.
+// On a plain schedule, each other one takes twice as long as the next. A window that stays dark has
+// no flashes, and a unit of 0.
 pub data Pass { window: Window, unit: Ticks, flashes: List<Flash> }
 
 // Returns the tick at which a white pixel has given half of this pass's light. Waits between
@@ -138,6 +139,14 @@ pub spec fn is_prompt(pass: Pass, load_ticks: Int) -> Bool {
   every i, flash in pass.flashes {
     earliest = if i == 0 { pass.window.start } else { pass.flashes[i - 1].start + load_ticks }
     flash.start == max(earliest, pass.end_of_first(i))
+  }
+}
+
+// Whether each flash lasts at least a tick and has a plane of its own, and `unit` is the last
+// one's.
+pub spec fn is_well_formed(pass: Pass) -> Bool {
+  pass.unit == (pass.flashes.last()?.ticks else 0) and every j, flash in pass.flashes {
+    flash.ticks >= 1 and every i in 0..j { pass.flashes[i].bit != flash.bit }
   }
 }
 
