@@ -54,6 +54,11 @@ spec fn lit_tick(flashes: [Flash], number: Int) -> Int? {
   lit_tick(flashes[1..], number - first.ticks)
 }
 
+// How long these flashes show one plane.
+pub spec fn ticks_of(flashes: [Flash], bit: Int) -> Int {
+  flashes.sum(flash => if flash.bit == bit { Int(flash.ticks) } else { 0 })
+}
+
 // The tick at which the first `count` flashes are over.
 pub spec fn Pass.end_of_first(self, count: Int) -> Int {
   if @flashes.get(count - 1) is some(flash) { flash.start + flash.ticks } else { @window.start }

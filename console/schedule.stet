@@ -1,10 +1,13 @@
 // Plans a whole frame: how many bitplanes there's time for, and when each one is shown.
 
+part staggered
+
 import ./color { Color }
 import ./pass {
-  Depth, Pass, has_time, is_binary, is_on_time, is_prompt, lay_out, level_bits, longest_unit,
-  valid_pass_has_time,
+  Bit, Depth, Pass, has_time, is_binary, is_on_time, is_prompt, is_well_formed, lay_out, level_bits,
+  longest_unit, ticks_of, valid_pass_has_time,
 }
+import ./stagger { Draft, Planner }
 import ./wheel { Ticks, Wheel, Window }
 
 // None of this color's segments leaves the time to load even one bitplane.
@@ -28,16 +31,17 @@ pub type Schedule {
   claim @unit >= 1
   claim @passes.size == @wheel.windows.size
   claim every i, pass in @passes { pass.window == @wheel.windows[i] }
-  claim every pass in @passes { is_on_time(pass, @load_ticks) and is_binary(pass, @depth) }
-  claim every color: Color { total_unit(@passes, color) == @unit }
+  claim every pass in @passes { is_on_time(pass, @load_ticks) and is_well_formed(pass) }
+  claim has_binary_weights(@passes, @depth, @unit)
 
-// Keeps as many planes as every color has time for, and then makes them as bright as it can.
+// Makes the plain schedule, in which a window shows all the planes or none. It keeps as many as
+// every color has time for, and then makes them as bright as it can.
 // `load_ticks` is how long the mirrors take to load one plane.
 pub fn Schedule.new(take wheel: Wheel, load_ticks: Ticks) -> Schedule fails NoTime {
   claim succeeds == has_time_for(wheel.windows, load_ticks, 1)
   claim if fails NoTime { color } { not can_show(wheel.windows, load_ticks, 1, color) }
   claim if succeeds {
-    identical(result.wheel, wheel) and result.load_ticks == load_ticks
+    identical(result.wheel, wheel) and result.load_ticks == load_ticks and result.is_plain()
   }
 
   claim if succeeds {
@@ -46,9 +50,9 @@ pub fn Schedule.new(take wheel: Wheel, load_ticks: Ticks) -> Schedule fails NoTi
     }
   }
 
-  // No schedule that keeps the rules has more planes, or as many and a longer unit.
+  // No plain schedule that keeps the rules has more planes, or as many and a longer unit.
   claim every other: Schedule {
-    if is_for(other, wheel, load_ticks) {
+    if is_plain_for(other, wheel, load_ticks) {
       succeeds and is_no_better(other, result.depth, result.unit)
     }
   }
@@ -75,7 +79,7 @@ pub fn Schedule.new(take wheel: Wheel, load_ticks: Ticks) -> Schedule fails NoTi
     color = tightest_color(rooms)
     unit = capacity(rooms, color)
     prove every other: Schedule {
-      if is_for(other, wheel, load_ticks) and other.depth == depth { other.unit <= unit }
+      if is_plain_for(other, wheel, load_ticks) and other.depth == depth { other.unit <= unit }
     } by {
       units_fit_rooms(other.passes, rooms, load_ticks, depth, color)
     }
@@ -98,6 +102,28 @@ pub fn Schedule.new(take wheel: Wheel, load_ticks: Ticks) -> Schedule fails NoTi
 // Returns the ticks for which a still pixel is lit in each frame, in a color that it has this level
 // of.
 pub fn Schedule.lit_ticks(self, level: u8) -> Int { @unit * (Int(level) >> (level_bits - @depth)) }
+
+// Whether each pass that isn't dark shows all the planes, longest first.
+pub spec fn Schedule.is_plain(self) -> Bool {
+  (every pass in @passes { is_binary(pass, @depth) })
+    and every color: Color { total_unit(@passes, color) == @unit }
+}
+
+// How long these passes show one plane of one color.
+pub spec fn plane_ticks(passes: [Pass], color: Color, bit: Int) -> Int {
+  passes.sum(pass => if pass.window.color == color { ticks_of(pass.flashes, bit) } else { 0 })
+}
+
+// How many units a plane is worth. One that was dropped is worth none.
+pub spec fn weight(depth: Depth, bit: Bit) -> Int {
+  if bit < level_bits - depth { 0 } else { 1 << (bit - (level_bits - depth)) }
+}
+
+spec fn has_binary_weights(passes: [Pass], depth: Depth, unit: Int) -> Bool {
+  every color: Color {
+    every bit: Bit { plane_ticks(passes, color, bit) == unit * weight(depth, bit) }
+  }
+}
 
 // The tick at which a pass's window begins, or after the last pass, the end of the frame.
 pub spec fn Schedule.start_of(self, pass_number: Int) -> Int {
@@ -220,8 +246,10 @@ spec fn has_time_for(windows: [Window], load_ticks: Int, depth: Int) -> Bool {
   every color: Color { can_show(windows, load_ticks, depth, color) }
 }
 
-spec fn is_for(schedule: Schedule, wheel: Wheel, load_ticks: Int) -> Bool {
-  schedule.wheel.windows == wheel.windows and schedule.load_ticks == load_ticks
+spec fn is_plain_for(schedule: Schedule, wheel: Wheel, load_ticks: Int) -> Bool {
+  schedule.wheel.windows == wheel.windows
+    and schedule.load_ticks == load_ticks
+    and schedule.is_plain()
 }
 
 spec fn is_no_better(other: Schedule, depth: Int, unit: Int) -> Bool {

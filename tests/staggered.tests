@@ -1,0 +1,162 @@
+import colorwheel { Color, NoTime, Pass, Schedule, Segment, Wheel }
+import random
+
+fn segments_of(colors: [Color], ticks: Int, spoke_ticks: Int) -> List<Segment> {
+  colors.map(color => Segment { color, ticks, spoke_ticks })
+}
+
+fn ticks_of(passes: [Pass], color: Color, bit: Int) -> Int {
+  var ticks = 0
+  for pass in passes {
+    for flash in pass.flashes {
+      if pass.window.color == color and flash.bit == bit { ticks += flash.ticks }
+    }
+  }
+
+  ticks
+}
+
+fn expect_prompt_flashes(schedule: Schedule) {
+  for pass in schedule.passes {
+    expect Set.of(pass.flashes.map(flash => flash.bit)).size == pass.flashes.size
+    expect pass.unit == (pass.flashes.map(flash => flash.ticks).min() else 0)
+    var free_at: Int = pass.window.start
+    for flash in pass.flashes {
+      expect flash.start == free_at and flash.ticks >= 1
+      expect flash.start + flash.ticks <= pass.window.end
+      free_at += max(flash.ticks, schedule.load_ticks)
+    }
+
+    expect free_at <= pass.window.spoke_end
+  }
+}
+
+fn expect_gray_turns(schedule: Schedule, turn_size: Int) {
+  for bit in 0..8 {
+    turns = schedule.passes.chunks(turn_size).list()
+    red = turns.map(turn => ticks_of(turn, :red, bit))
+    expect turns.map(turn => ticks_of(turn, :green, bit)) == red
+    expect turns.map(turn => ticks_of(turn, :blue, bit)) == red
+
+    is_kept = bit >= 8 - schedule.depth
+    expect red.sum() == if is_kept { schedule.unit << (bit + schedule.depth - 8) } else { 0 }
+    if is_kept and bit >= 6 {
+      least = red.min() else panic("no turns")
+      expect least >= 1 and red.all(ticks => ticks <= least + 1)
+    }
+  }
+}
+
+// Tries every rule of a staggered schedule, on a wheel that has these segments.
+fn expect_rules(segments: [Segment], turns: Int, load_ticks: Int) {
+  wheel = Wheel.new(segments, turns)
+  plain = Schedule.new(wheel, load_ticks) catch NoTime(refusal) {
+    expect Schedule.staggered(wheel, load_ticks) fails NoTime { color: refusal.color }
+    return
+  }
+
+  staggered = Schedule.staggered(wheel, load_ticks)
+  expect (staggered.wheel, staggered.load_ticks) == (wheel, load_ticks)
+  expect staggered.passes.map(pass => pass.window) == wheel.windows
+  expect (staggered.depth, staggered.unit) > (plain.depth, plain.unit) or staggered == plain
+  for i, pass in plain.passes {
+    expect pass.flashes.is_empty() or not staggered.passes[i].flashes.is_empty()
+  }
+
+  expect_prompt_flashes(staggered)
+  expect_gray_turns(staggered, segments.size)
+}
+
+test "odd wheels keep every rule" (seed: u32) {
+  var rng = random.new(seed)
+  for _ in 0..10 {
+    longest = 2 << rng.below(20)
+    var colors =
+      Color.all + List.filled_by(rng.below(1 << rng.below(5)), _ => Color.all[rng.below(3)])
+    rng.shuffle(edit colors)
+    segments = colors.map(color => Segment {
+      color,
+      ticks: 1 + (rng.below(longest) >> rng.below(3)),
+      spoke_ticks: rng.below(longest) >> rng.below(12),
+    })
+
+    turns = 1 + rng.below(1 << rng.below(6))
+    load_ticks = rng.below(longest) >> rng.below(8)
+    expect_rules(segments, turns, load_ticks)
+    expect_rules(segments.repeat(2), turns, load_ticks)
+  }
+}
+
+test "the smallest wheels keep every rule" {
+  turns = each(1, 2, 3, 5, 9)
+  for ticks in 1..12 {
+    for load_ticks in 0..6 {
+      rgb = segments_of(Color.all, ticks, 1)
+      expect_rules(rgb, turns, load_ticks)
+      expect_rules(rgb + segments_of([:red], 0, 3), turns, load_ticks)
+      expect_rules(rgb + segments_of([:green, :green, :green], 3, 0), turns, load_ticks)
+    }
+  }
+}
+
+test "the longest frames keep every rule" {
+  turns = each(1, 5, 85)
+  ticks = 0xffff_ffff / 3 / turns
+  for load_ticks in [0, 1, ticks / 5, ticks / 3, ticks / 2, ticks, 0xffff_ffff] {
+    expect_rules(segments_of(Color.all, ticks, 0), turns, load_ticks)
+  }
+}
+
+test "two turns gain a plane" {
+  wheel = Wheel.rgb(40, 0, turns: 2)
+  (plain, staggered) = (Schedule.new(wheel, 10), Schedule.staggered(wheel, 10))
+  expect (plain.depth, plain.unit) == (4, 2)
+  expect (staggered.depth, staggered.unit) == (5, 1)
+  for pass in staggered.passes {
+    expect [7, 6].map(bit => ticks_of([pass], pass.window.color, bit)) == [8, 4]
+  }
+}
+
+test "a 6x wheel with slow loads keeps eight planes, and is brighter" {
+  wheel = Wheel.rgb(8325, 925, turns: 6)
+  (load_ticks, least_unit) = each((1000, 175), (2000, 144))
+  staggered = Schedule.staggered(wheel, load_ticks)
+  expect staggered.depth == 8 and staggered.unit >= least_unit
+  expect staggered.lit_ticks(255) > Schedule.new(wheel, load_ticks).lit_ticks(255)
+  expect (Schedule.new(wheel, 1000).unit, Schedule.new(wheel, 2000).depth) == (96, 4)
+}
+
+test "a wheel that repeats within a turn is planned as a shorter one" {
+  doubled = Wheel.new(segments_of(Color.all.repeat(2), 8325, 925), turns: 3)
+  expect Schedule.staggered(doubled, 2000).passes
+    == Schedule.staggered(Wheel.rgb(8325, 925, turns: 6), 2000).passes
+}
+
+test "a wheel with two greens keeps eight planes, and lights both" {
+  wheel = Wheel.new(segments_of([:red, :green, :blue, :green], 6244, 693), turns: 6)
+  staggered = Schedule.staggered(wheel, 2000)
+  expect (Schedule.new(wheel, 2000).depth, staggered.depth) == (3, 8)
+  expect staggered.passes.count(pass => not pass.flashes.is_empty()) == 24
+}
+
+test "no light is lost where there's no plane to gain" {
+  slow = Schedule.staggered(Wheel.rgb(5200, 350), 30)
+  expect (slow.depth, slow.unit) == (8, 20)
+  fast = Schedule.staggered(Wheel.rgb(4163, 462, turns: 12), 2000)
+  expect fast.depth == 2 and fast.unit >= 15_744
+}
+
+test "a wheel with no time for one plane is refused" {
+  refusal = "{Schedule.staggered(Wheel.rgb(5, 0, turns: 2), 10).depth}" catch e { "{e}" }
+  expect refusal == "the wheel is too fast for even one bitplane of red"
+}
+
+test "the demo's wheels keep eight planes and 80% of the frame, with any load up to 1,000" {
+  turns = each(2..=8)
+  third = 166_500 / turns / 3
+  wheel = Wheel.rgb(third - third / 10, third / 10, turns)
+  for load_ticks in 0..=1000 {
+    staggered = Schedule.staggered(wheel, load_ticks)
+    expect staggered.depth == 8 and 3 * staggered.lit_ticks(255) >= 166_500 * 80 / 100
+  }
+}
