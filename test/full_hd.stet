@@ -39,7 +39,8 @@ fn check_tracked_sprite(schedule: Schedule) {
 fn main() {
   twice = Schedule.new(Wheel.rgb(26_000, 1_778, turns: 2), 500)
   eight_times = Schedule.new(Wheel.rgb(6_250, 694, turns: 8), 300)
-  for schedule in [twice, eight_times] {
+  staggered = Schedule.staggered(Wheel.rgb(8_325, 925, turns: 6), 2_000)
+  for schedule in [twice, eight_times, staggered] {
     check_still_picture(schedule)
     check_tracked_sprite(schedule)
   }

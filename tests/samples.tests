@@ -4,6 +4,7 @@
 import colorwheel { Color, Picture, Rgb, Scene, Schedule, Segment, Sprite, Velocity, Wheel }
 import random { Rng }
 
+// A test that calls this runs twice, for the plain schedule and for the staggered one.
 pub fn any_schedule(edit rng: Rng) -> Schedule {
   shortest = 1 << rng.below(9)
   var segments = List<Segment>()
@@ -26,7 +27,12 @@ pub fn any_schedule(edit rng: Rng) -> Schedule {
 
   // The model takes a tick at a time, so only short segments get many turns.
   most_turns = (256 / shortest).clamp(2, 12)
-  Schedule.new(Wheel.new(segments, turns: 1 + rng.below(most_turns)), load_ticks)
+  wheel = Wheel.new(segments, turns: 1 + rng.below(most_turns))
+  if each(false, true) {
+    Schedule.staggered(wheel, load_ticks)
+  } else {
+    Schedule.new(wheel, load_ticks)
+  }
 }
 
 pub fn any_picture(edit rng: Rng, width: Int, height: Int) -> Picture {
