@@ -1,4 +1,4 @@
-// Flies a sprite across four projectors. It prints how wide the fringes are, and draws them in
+// Flies a sprite across five projectors. It prints how wide the fringes are, and draws them in
 // fringes.png.
 
 import colorwheel {
@@ -13,7 +13,7 @@ import ./sheet { Band }
 const frame_ticks = 166_500
 const velocity = Velocity { x: 12 }
 
-data Projector { name: Text, turns: Int, load_ticks: Int }
+data Projector { name: Text, turns: Int, load_ticks: Int, is_staggered: Bool = false }
 data Viewing { eye: Eye, motion: SpriteMotion }
 
 const projectors: List<Projector> = [
@@ -21,6 +21,7 @@ const projectors: List<Projector> = [
   Projector { name: "2x wheel", turns: 2, load_ticks: 300 },
   Projector { name: "6x wheel", turns: 6, load_ticks: 300 },
   Projector { name: "6x, slow loads", turns: 6, load_ticks: 2000 },
+  Projector { name: "6x, slow, staggered", turns: 6, load_ticks: 2000, is_staggered: true },
 ]
 
 const viewings: List<Viewing> = [
@@ -33,7 +34,12 @@ const viewings: List<Viewing> = [
 // Spokes take a tenth of each turn.
 fn Projector.schedule(self) -> Schedule {
   third = frame_ticks / @turns / 3
-  Schedule.new(Wheel.rgb(third - third / 10, third / 10, @turns), @load_ticks)
+  wheel = Wheel.rgb(third - third / 10, third / 10, @turns)
+  if @is_staggered {
+    Schedule.staggered(wheel, @load_ticks)
+  } else {
+    Schedule.new(wheel, @load_ticks)
+  }
 }
 
 fn Viewing.watch(self, schedule: Schedule, scene: Scene) -> Exposure {
@@ -61,9 +67,8 @@ fn center_of(seen: Exposure, color: Color) -> F64 {
 
 fn table_row(name: Str, schedule: Schedule) -> Text {
   lit_percent = 100 * 3 * schedule.lit_ticks(255) / frame_ticks
-  cells = ["{schedule.depth}", "{lit_percent}%"]
-    + viewings.map(viewing => fringe_width(schedule, viewing).to_fixed(1))
-  name.pad_end(14) + cells.map(cell => cell.pad_start(10)).join("")
+  cells = ["{lit_percent}%"] + viewings.map(viewing => fringe_width(schedule, viewing).to_fixed(1))
+  "{name.pad_end(22)} {schedule.depth}" + cells.map(cell => cell.pad_start(10)).join("")
 }
 
 fn main() {

@@ -16,5 +16,6 @@ test "it prints the table and saves the picture" {
   code = with Console = edit stdout { main() }
   expect code == 0
   expect stdout.out.contains("\n6x, slow loads         4       65%")
+  expect stdout.out.contains("0.4\n6x, slow, staggered    8       69%")
   expect io.read("fringes.png")[1..4] == "PNG"
 }

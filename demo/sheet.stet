@@ -38,9 +38,9 @@ fn band_at(band: Band, width: Int, x: Int, y: Int) -> Rgb {
 fn timeline_at(schedule: Schedule, tick: Int) -> Rgb {
   color = schedule.wheel.color_at(tick) else return spoke
   for pass in schedule.passes {
-    for flash in pass.flashes {
+    for i, flash in pass.flashes {
       if flash.start <= tick < flash.start + flash.ticks {
-        return primary(color, if flash.bit % 2 == 1 { 255 } else { 70 })
+        return primary(color, if i % 2 == 0 { 255 } else { 70 })
       }
     }
   }
