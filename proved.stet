@@ -3,10 +3,10 @@
 import ./console/color { Color }
 import ./console/eye { Eye, steady_light }
 import ./console/frame { Frame, SpriteMotion, only_one_flash_shows, shown_tick }
-import ./console/pass { Depth, Flash, Pass, follows, has_digit, has_time, is_binary }
+import ./console/pass { Bit, Depth, Flash, Pass, follows, has_digit, has_time, ticks_of }
 import ./console/picture { Picture }
 import ./console/scene { Scene }
-import ./console/schedule { Schedule }
+import ./console/schedule { Schedule, plane_ticks, weight }
 import ./console/wheel { Ticks, Wheel }
 
 // A mirror that's watched tick by tick is lit, under each color's filter, for one unit for each
@@ -161,33 +161,52 @@ pub proof fn light_is_proportional(schedule: Schedule, color: Color, level: u8) 
   claim lit_in_frame(schedule.passes, color, level) == schedule.unit * steps(level, schedule.depth)
   claim lit_in_frame(schedule.passes, color, level) == schedule.lit_ticks(level)
 
-  passes_are_proportional(schedule.passes, schedule.depth, color, level)
+  light_by_planes(schedule.passes, color, level)
+  planes_are_proportional(schedule, color, level, 8)
+}
+
+// The lowest `count` planes show the lowest `count` bits of the level.
+proof fn planes_are_proportional(schedule: Schedule, color: Color, level: u8, count: Size) {
+  require count <= 8
+  claim lit_by_planes(schedule.passes, color, level, count)
+    == schedule.unit * ((Int(level) % (1 << count)) >> (8 - schedule.depth))
+
+  if count > 0 {
+    planes_are_proportional(schedule, color, level, count - 1)
+    digit_adds_its_weight(level, schedule.depth, count - 1)
+  }
+}
+
+proof fn digit_adds_its_weight(level: u8, depth: Depth, bit: Bit) {
+  claim (Int(level) % (2 << bit)) >> (8 - depth)
+    == ((Int(level) % (1 << bit)) >> (8 - depth))
+      + if has_digit(level, bit) { weight(depth, bit) } else { 0 }
 }
 
 spec fn steps(level: u8, depth: Depth) -> Int { Int(level) >> (8 - depth) }
 
-proof fn passes_are_proportional(passes: [Pass], depth: Depth, color: Color, level: u8) {
-  require every pass in passes { is_binary(pass, depth) }
-  claim lit_in_frame(passes, color, level)
-    == schedule.total_unit(passes, color) * steps(level, depth)
+// The ticks of those of a color's lowest `count` planes that the level selects.
+spec fn lit_by_planes(passes: [Pass], color: Color, level: u8, count: Int) -> Int {
+  if not (0 < count <= 8) { return 0 }
+  lit_by_planes(passes, color, level, count - 1)
+    + if has_digit(level, count - 1) { plane_ticks(passes, color, count - 1) } else { 0 }
+}
+
+// Light adds up to the same, whether it's counted flash by flash or plane by plane.
+proof fn light_by_planes(passes: [Pass], color: Color, level: u8) {
+  claim lit_in_frame(passes, color, level) == lit_by_planes(passes, color, level, 8)
 
   if passes.last() is some(last) {
-    flashes_are_proportional(last, depth, level, last.flashes.size)
-    passes_are_proportional(passes[..passes.size - 1], depth, color, level)
+    light_by_planes(passes[..passes.size - 1], color, level)
+    flashes_by_planes(last.flashes, level)
   }
 }
 
-// The first `count` flashes of a pass show the top `count` bits of the level.
-proof fn flashes_are_proportional(pass: Pass, depth: Depth, level: u8, count: Size) {
-  require is_binary(pass, depth), count <= pass.flashes.size
-  claim lit_by(pass.flashes[..count], level)
-    == (pass.unit << (depth - count)) * (Int(level) >> (8 - count))
+proof fn flashes_by_planes(flashes: [Flash], level: u8) {
+  claim lit_by(flashes, level) == range_list(0, 8)
+    .sum(bit => if (Int(level) >> bit) % 2 == 1 { ticks_of(flashes, bit) } else { 0 })
 
-  if count > 0 {
-    flashes_are_proportional(pass, depth, level, count - 1)
-    top = Int(level) >> (8 - count)
-    prove top == 2 * (Int(level) >> (9 - count)) + top % 2
-  }
+  if flashes.size > 0 { flashes_by_planes(flashes[..flashes.size - 1], level) }
 }
 
 // At each tick of a flash, its own color's filter is in the light, and no spoke is.

@@ -98,7 +98,7 @@ pub fn lay_out(window: Window, load_ticks: Ticks, depth: Depth, unit: Ticks) -> 
   proved require unit == 0 or has_time(window, load_ticks, depth, unit)
   claim result.window == window and result.unit == unit
   claim is_on_time(result, load_ticks)
-  claim is_binary(result, depth)
+  claim is_binary(result, depth) and is_well_formed(result)
   claim is_prompt(result, load_ticks)
 
   if unit == 0 { return Pass { window, unit, flashes: [] } }
@@ -166,4 +166,42 @@ pub spec fn is_binary(pass: Pass, depth: Int) -> Bool {
 pub proof fn valid_pass_has_time(pass: Pass, load_ticks: Ticks, depth: Depth, unit: Int) {
   require is_on_time(pass, load_ticks), is_binary(pass, depth), 1 <= unit <= pass.unit
   claim has_time(pass.window, load_ticks, depth, unit)
+}
+
+// The middle is in a flash, and exactly half of the light, rounded down, comes before it.
+pub proof fn middle_halves_the_light(pass: Pass, load_ticks: Ticks) {
+  require is_on_time(pass, load_ticks), is_well_formed(pass), pass.flashes.size > 0
+
+  spec middle = pass.half_lit_tick()
+  spec half = pass.flashes.sum(flash => flash.ticks) / 2
+
+  claim any flash in pass.flashes { flash.start <= middle < flash.start + flash.ticks }
+  claim lit_before(pass.flashes, middle) == half
+
+  lit_ticks_are_in_order(pass.flashes, half)
+}
+
+// A plain pass has no wait before its middle, since its first flash has most of the light.
+pub proof fn plain_middle_is_in_first_flash(pass: Pass, load_ticks: Ticks, depth: Depth) {
+  require is_binary(pass, depth), is_prompt(pass, load_ticks)
+  claim pass.half_lit_tick() == pass.window.start + pass.flashes.sum(flash => flash.ticks) / 2
+}
+
+spec fn lit_before(flashes: [Flash], tick: Int) -> Int {
+  flashes.sum(flash => min(max(tick - flash.start, 0), Int(flash.ticks)))
+}
+
+proof fn lit_ticks_are_in_order(flashes: [Flash], number: Int) {
+  require 0 <= number < flashes.sum(flash => flash.ticks)
+  require every j, flash in flashes {
+    every i in 0..j { follows(flashes[i], flash, 0) }
+  }
+
+  claim lit_tick(flashes, number) is some(tick)
+    and lit_before(flashes, tick) == number
+    and any flash in flashes { flash.start <= tick < flash.start + flash.ticks }
+
+  if number >= flashes[0].ticks {
+    lit_ticks_are_in_order(flashes[1..], number - flashes[0].ticks)
+  }
 }

@@ -85,13 +85,9 @@ pub fn Schedule.new(take wheel: Wheel, load_ticks: Ticks) -> Schedule fails NoTi
     }
 
     if unit > 0 {
-      return Schedule {
-        wheel,
-        load_ticks,
-        depth,
-        unit,
-        passes: share_out(rooms, load_ticks, depth, unit),
-      }
+      passes = share_out(rooms, load_ticks, depth, unit)
+      proof plain_passes_have_weights(passes, depth)
+      return Schedule { wheel, load_ticks, depth, unit, passes }
     }
 
     if depth == 1 { fail NoTime { color } }
@@ -184,7 +180,7 @@ fn share_out(rooms: [Room], load_ticks: Ticks, depth: Depth, unit: Ticks) -> Lis
   claim result.size == rooms.size
   claim every i, pass in result { pass.window == rooms[i].window }
   claim every pass in result { is_on_time(pass, load_ticks) and is_binary(pass, depth) }
-  claim every pass in result { is_prompt(pass, load_ticks) }
+  claim every pass in result { is_prompt(pass, load_ticks) and is_well_formed(pass) }
   claim every color: Color { total_unit(result, color) == unit }
   claim is_spread_evenly(result, rooms, unit)
 
@@ -254,6 +250,30 @@ spec fn is_plain_for(schedule: Schedule, wheel: Wheel, load_ticks: Int) -> Bool 
 
 spec fn is_no_better(other: Schedule, depth: Int, unit: Int) -> Bool {
   other.depth < depth or (other.depth == depth and other.unit <= unit)
+}
+
+proof fn plain_passes_have_weights(passes: [Pass], depth: Depth) {
+  require every pass in passes { is_binary(pass, depth) }
+  claim every color: Color {
+    every bit: Bit {
+      plane_ticks(passes, color, bit) == total_unit(passes, color) * weight(depth, bit)
+    }
+  }
+
+  if passes.last() is some(last) {
+    plain_passes_have_weights(passes[..passes.size - 1], depth)
+    plain_flashes_have_weights(last, depth, last.flashes.size)
+  }
+}
+
+proof fn plain_flashes_have_weights(pass: Pass, depth: Depth, count: Size) {
+  require is_binary(pass, depth), count <= pass.flashes.size
+  claim every bit: Bit {
+    ticks_of(pass.flashes[..count], bit)
+      == if bit >= level_bits - count { pass.unit * weight(depth, bit) } else { 0 }
+  }
+
+  if count > 0 { plain_flashes_have_weights(pass, depth, count - 1) }
 }
 
 // However the passes were planned, each has a unit that's at most its room's.

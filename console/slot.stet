@@ -35,8 +35,14 @@ pub fn Slot.lay_out(self, load_ticks: Ticks) -> Pass {
   var bits: [Bit; level_bits] = [7, 6, 5, 4, 3, 2, 1, 0]
   bits.sort_by(bit => -@ticks[bit])
 
+  prove every j in 0..level_bits {
+    every i in 0..j { bits[i] != bits[j] }
+  }
+
   var flashes = List<Flash>(), start: Int = @window.start
-  for bit in bits {
+  for done, bit in bits {
+    invariant flashes.size == done and every i, flash in flashes { flash.bit == bits[i] }
+
     ticks = @ticks[bit]
     if ticks == 0 { break }
     if start + ticks > @window.end or start + load_ticks > @window.spoke_end {

@@ -28,6 +28,12 @@ pub fn Schedule.staggered(take wheel: Wheel, load_ticks: Ticks) -> Schedule fail
 }
 
 fn keeps_rules(passes: [Pass], plain: [Pass], turn_size: Size, depth: Depth, unit: Ticks) -> Bool {
+  claim if result {
+    passes.size == plain.size and every i, pass in passes { pass.window == plain[i].window }
+  }
+
+  claim if result { has_binary_weights(passes, depth, unit) }
+
   if passes.size != plain.size { return false }
   for i, pass in passes {
     if pass.window != plain[i].window or (plain[i].unit > 0 and pass.unit == 0) { return false }
@@ -45,9 +51,15 @@ fn keeps_rules(passes: [Pass], plain: [Pass], turn_size: Size, depth: Depth, uni
 // Returns whether the plane is shown for `ticks` in each color, and the colors are level after
 // every turn. One of the top two also has to keep pace with the turns, and be in all of them.
 fn check_plane(passes: [Pass], turn_size: Size, bit: Bit, ticks: Int) -> Bool {
+  claim if result {
+    every color: Color { plane_ticks(passes, color, bit) == ticks }
+  }
+
   is_top = bit >= level_bits - 2
   var shown = [0; 3]
   for i, pass in passes {
+    invariant every color: Color { shown[Int(color)] == plane_ticks(passes[..i], color, bit) }
+
     shown[Int(pass.window.color)] += pass.flashes.sum(flash => if flash.bit == bit {
       Int(flash.ticks)
     } else {
