@@ -1,6 +1,6 @@
 // Plans a whole frame: how many bitplanes there's time for, and when each one is shown.
 
-part staggered
+part staggered, proofs/turns
 
 import ./color { Color }
 import ./pass {
@@ -8,7 +8,7 @@ import ./pass {
   longest_unit, ticks_of, valid_pass_has_time,
 }
 import ./stagger { Draft, Planner }
-import ./wheel { Ticks, Wheel, Window }
+import ./wheel { Ticks, Wheel, Window, turns_are_made_of_shortest }
 
 // None of this color's segments leaves the time to load even one bitplane.
 pub data NoTime { color: Color }

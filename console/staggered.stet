@@ -2,10 +2,40 @@
 
 part of schedule
 
+type TurnSize = Size where it >= 1
+
 // Lets the low planes sit out some of the wheel's turns, which saves their loads. It keeps as many
 // planes as it can find a way to, and then makes them as bright as it can find a way to. Where that
 // gains nothing, it's the plain schedule.
 pub fn Schedule.staggered(take wheel: Wheel, load_ticks: Ticks) -> Schedule fails NoTime {
+  claim succeeds == has_time_for(wheel.windows, load_ticks, 1)
+  claim if fails NoTime { color } { not can_show(wheel.windows, load_ticks, 1, color) }
+  claim if succeeds {
+    identical(result.wheel, wheel) and result.load_ticks == load_ticks
+  }
+
+  claim if succeeds {
+    every pass in result.passes { is_prompt(pass, load_ticks) }
+  }
+
+  // No plain schedule has more planes, or as many and a longer unit.
+  claim every other: Schedule {
+    if is_plain_for(other, wheel, load_ticks) {
+      succeeds and is_no_better(other, result.depth, result.unit)
+    }
+  }
+
+  claim if succeeds {
+    lights_all_of(result.passes, Schedule.new(wheel, load_ticks).passes)
+  }
+
+  // This is so however the wheel's turns are counted.
+  claim if succeeds {
+    every size in 1..wheel.windows.size + 1 {
+      if wheel.repeats_after(size) { result.has_fair_turns(size) }
+    }
+  }
+
   turn_size = wheel.turn_size()
   plain = Schedule.new(wheel, load_ticks)
   planner = Planner.new(plain.passes, load_ticks, turn_size)
@@ -17,22 +47,40 @@ pub fn Schedule.staggered(take wheel: Wheel, load_ticks: Ticks) -> Schedule fail
       panic("the search broke a rule of staggered schedules")
     }
 
-    return Schedule { wheel: plain.wheel, load_ticks, depth, unit, passes }
+    staggered = Schedule { wheel: plain.wheel, load_ticks, depth, unit, passes }
+    proof all_turns_are_fair(staggered, turn_size)
+    return staggered
   }
 
   if not keeps_rules(plain.passes, plain.passes, turn_size, plain.depth, plain.unit) {
     panic("the plain schedule's turns aren't alike")
   }
 
+  proof all_turns_are_fair(plain, turn_size)
   plain
 }
 
-fn keeps_rules(passes: [Pass], plain: [Pass], turn_size: Size, depth: Depth, unit: Ticks) -> Bool {
+fn keeps_rules(
+  passes: [Pass],
+  plain: [Pass],
+  turn_size: TurnSize,
+  depth: Depth,
+  unit: Ticks,
+) -> Bool {
   claim if result {
     passes.size == plain.size and every i, pass in passes { pass.window == plain[i].window }
   }
 
   claim if result { has_binary_weights(passes, depth, unit) }
+  claim if result {
+    every i, pass in passes { plain[i].unit == 0 or pass.unit > 0 }
+  }
+
+  claim if result {
+    every bit: Bit {
+      keeps_pace(passes, turn_size, bit, unit * weight(depth, bit))
+    }
+  }
 
   if passes.size != plain.size { return false }
   for i, pass in passes {
@@ -50,7 +98,8 @@ fn keeps_rules(passes: [Pass], plain: [Pass], turn_size: Size, depth: Depth, uni
 
 // Returns whether the plane is shown for `ticks` in each color, and the colors are level after
 // every turn. One of the top two also has to keep pace with the turns, and be in all of them.
-fn check_plane(passes: [Pass], turn_size: Size, bit: Bit, ticks: Int) -> Bool {
+fn check_plane(passes: [Pass], turn_size: TurnSize, bit: Bit, ticks: Int) -> Bool {
+  claim if result { keeps_pace(passes, turn_size, bit, ticks) }
   claim if result {
     every color: Color { plane_ticks(passes, color, bit) == ticks }
   }
@@ -59,6 +108,9 @@ fn check_plane(passes: [Pass], turn_size: Size, bit: Bit, ticks: Int) -> Bool {
   var shown = [0; 3]
   for i, pass in passes {
     invariant every color: Color { shown[Int(color)] == plane_ticks(passes[..i], color, bit) }
+    invariant every count in 0..i + 1 {
+      if count % turn_size == 0 { is_level_after(passes, count, bit, ticks) }
+    }
 
     shown[Int(pass.window.color)] += pass.flashes.sum(flash => if flash.bit == bit {
       Int(flash.ticks)
@@ -72,5 +124,30 @@ fn check_plane(passes: [Pass], turn_size: Size, bit: Bit, ticks: Int) -> Bool {
     }
   }
 
-  shown == [ticks; 3] and not (is_top and 0 < ticks < passes.size / turn_size)
+  shown == [ticks; 3] and not (is_top and 0 < ticks * turn_size < passes.size)
+}
+
+// Whether every segment that has a flash in `plain` has one in `passes`.
+spec fn lights_all_of(passes: [Pass], plain: [Pass]) -> Bool {
+  passes.size == plain.size
+    and every i, pass in plain { pass.flashes.size == 0 or passes[i].flashes.size > 0 }
+}
+
+// Whether each turn of `size` segments gives each plane the same ticks in all three colors. Those
+// of the top two planes that are kept are in every turn, for their average or a tick more.
+pub spec fn Schedule.has_fair_turns(self, size: Int) -> Bool {
+  size >= 1 and every start in 0..@passes.size - size + 1 {
+    start % size != 0 or every bit: Bit {
+      is_fair(@passes[start..start + size], bit, @unit * weight(@depth, bit), @passes.size)
+    }
+  }
+}
+
+// The plane has `ticks` in the whole frame, which has `all_passes`.
+spec fn is_fair(turn: [Pass], bit: Bit, ticks: Int, all_passes: Int) -> Bool {
+  red = plane_ticks(turn, :red, bit)
+  average = if all_passes > 0 { ticks * turn.size / all_passes } else { 0 }
+  plane_ticks(turn, :green, bit) == red
+    and plane_ticks(turn, :blue, bit) == red
+    and (bit < level_bits - 2 or ticks == 0 or 1 <= average <= red <= average + 1)
 }

@@ -1,5 +1,7 @@
 // The filter wheel, which decides what color the light has at each tick of a frame.
 
+part proofs/wheel
+
 import ./color { Color }
 
 // An eye counts a frame's lit ticks in 32 bits.

@@ -1,0 +1,77 @@
+// Shows that each of a wheel's turns is a whole number of its shortest ones.
+
+part of wheel
+
+// The segment that passes at this place, if the frames go on forever.
+spec fn Wheel.segment_at(self, place: Int) -> Segment {
+  segment_of(@windows[place % @windows.size])
+}
+
+// Whether the wheel looks the same after `step` more segments have passed.
+spec fn Wheel.is_same_after(self, step: Int) -> Bool {
+  every place: Int { place < 0 or @segment_at(place + step) == @segment_at(place) }
+}
+
+pub proof fn turns_are_made_of_shortest(wheel: Wheel, shortest: Int, size: Int) {
+  require wheel.repeats_after(shortest), wheel.repeats_after(size)
+  require every less in 1..shortest { not wheel.repeats_after(less) }
+  claim size % shortest == 0
+
+  repeats_forever(wheel, shortest)
+  repeats_forever(wheel, size)
+  step_is_multiple(wheel, shortest, size)
+}
+
+proof fn repeats_forever(wheel: Wheel, size: Int) {
+  require wheel.repeats_after(size)
+  claim wheel.is_same_after(size)
+
+  prove every place: Int {
+    place < 0 or wheel.segment_at(place + size) == wheel.segment_at(place)
+  } by {
+    if place >= 0 {
+      is_as_in_first_turn(wheel, size, place % wheel.windows.size)
+      is_as_in_first_turn(wheel, size, (place + size) % wheel.windows.size)
+      prove place % wheel.windows.size % size == (place + size) % wheel.windows.size % size
+    }
+  }
+}
+
+proof fn is_as_in_first_turn(wheel: Wheel, size: Int, i: Int) {
+  require wheel.repeats_after(size), 0 <= i < wheel.windows.size
+  decreases i
+  claim segment_of(wheel.windows[i]) == segment_of(wheel.windows[i % size])
+
+  if i >= size { is_as_in_first_turn(wheel, size, i - size) }
+}
+
+// This is Euclid's algorithm. What a step leaves over of the frame is a shorter step.
+proof fn step_is_multiple(wheel: Wheel, shortest: Int, step: Int) {
+  require shortest >= 1, step >= 0, wheel.is_same_after(shortest), wheel.is_same_after(step)
+  require every less in 1..shortest { not wheel.repeats_after(less) }
+  decreases step
+  claim step % shortest == 0
+
+  count = wheel.windows.size
+  if step >= shortest {
+    remainder_is_a_step(wheel, step, shortest)
+    step_is_multiple(wheel, shortest, step % shortest)
+  } else if step > 0 {
+    prove wheel.is_same_after(count)
+    remainder_is_a_step(wheel, count, step)
+    step_is_multiple(wheel, shortest, count % step)
+    prove every i in step..count { wheel.segment_at(i) == wheel.segment_at(i - step) }
+    prove wheel.repeats_after(step)
+  }
+}
+
+proof fn remainder_is_a_step(wheel: Wheel, long: Int, short: Int) {
+  require long >= 0, short >= 1, wheel.is_same_after(long), wheel.is_same_after(short)
+  decreases long
+  claim wheel.is_same_after(long % short)
+
+  if long >= short {
+    prove wheel.is_same_after(long - short)
+    remainder_is_a_step(wheel, long - short, short)
+  }
+}
