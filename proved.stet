@@ -6,8 +6,8 @@ import ./console/frame { Frame, SpriteMotion, only_one_flash_shows, shown_tick }
 import ./console/pass { Bit, Depth, Flash, Pass, follows, has_digit, has_time, ticks_of }
 import ./console/picture { Picture }
 import ./console/scene { Scene }
-import ./console/schedule { Schedule, plane_ticks, weight }
-import ./console/wheel { Ticks, Wheel }
+import ./console/schedule { Schedule, plain_turns_are_fair, plane_ticks, weight }
+import ./console/wheel { Segment, Ticks, Wheel }
 
 // A mirror that's watched tick by tick is lit, under each color's filter, for one unit for each
 // step of its pixel's level.
@@ -207,6 +207,96 @@ proof fn flashes_by_planes(flashes: [Flash], level: u8) {
     .sum(bit => if (Int(level) >> bit) % 2 == 1 { ticks_of(flashes, bit) } else { 0 })
 
   if flashes.size > 0 { flashes_by_planes(flashes[..flashes.size - 1], level) }
+}
+
+// In each turn that was asked for, on either schedule, a still gray pixel's mirror is lit for as
+// many ticks under red, green and blue.
+pub fn gray_stays_gray(
+  segments: [Segment],
+  turns: Int,
+  load_ticks: Ticks,
+  is_staggered: Bool,
+  picture: Picture,
+  motion: SpriteMotion,
+  x: Int,
+  y: Int,
+  turn: Int,
+) -> [Int; 3] {
+  require 0 <= x < picture.width, 0 <= y < picture.height, 0 <= turn < turns
+  require picture.at(x, y).red == picture.at(x, y).green == picture.at(x, y).blue
+  claim if succeeds { result[0] == result[1] == result[2] }
+
+  wheel = Wheel.new(segments, turns)
+  size = segments.size
+  prove wheel.repeats_after(size)
+  schedule = if is_staggered {
+    Schedule.staggered(wheel, load_ticks)
+  } else {
+    Schedule.new(wheel, load_ticks)
+  }
+
+  proof if not is_staggered { plain_turns_are_fair(schedule, size) }
+  frame = Frame.new(schedule, Scene { background: picture }, motion)
+
+  first = turn * size
+  (from, to) = (wheel.windows[first].start, wheel.windows[first + size - 1].spoke_end)
+  var lit_ticks = [0; 3]
+  for tick in from..to {
+    invariant every color: Color {
+      lit_ticks[Int(color)]
+        == Eye.still.seen_until(frame, color, x, y, tick)
+          - Eye.still.seen_until(frame, color, x, y, from)
+    }
+
+    proof light_has_its_filters_color(frame, x, y, tick)
+    if frame.is_lit(x, y, tick) and wheel.color_at(tick) is some(color) {
+      lit_ticks[Int(color)] += 1
+    }
+  }
+
+  spec level = picture.at(x, y).red
+  proof seen_in_turn(frame, :red, x, y, level, first, size)
+  proof seen_in_turn(frame, :green, x, y, level, first, size)
+  proof seen_in_turn(frame, :blue, x, y, level, first, size)
+  lit_ticks
+}
+
+// In a fair turn, any color gives a level the light that red's planes would.
+proof fn seen_in_turn(
+  frame: Frame,
+  color: Color,
+  x: Int,
+  y: Int,
+  level: u8,
+  first: Size,
+  size: Size,
+) {
+  spec schedule = frame.schedule
+
+  require stays_over(Eye.still, frame, color, x, y, level)
+  require schedule.has_fair_turns(size), first % size == 0, first + size <= schedule.passes.size
+
+  claim Eye.still.seen_until(frame, color, x, y, schedule.start_of(first + size))
+    == Eye.still.seen_until(frame, color, x, y, schedule.start_of(first))
+      + lit_by_planes(schedule.passes[first..first + size], :red, level, 8)
+
+  turn = schedule.passes[first..first + size]
+  seen_in_passes(Eye.still, frame, color, x, y, level, first)
+  seen_in_passes(Eye.still, frame, color, x, y, level, first + size)
+  light_by_planes(turn, color, level)
+  prove every bit: Bit {
+    plane_ticks(turn, color, bit) == plane_ticks(turn, :red, bit)
+  }
+}
+
+// Staggering is refused exactly when the plain schedule is, and names the same color.
+pub fn refusals_are_the_same(wheel: Wheel, load_ticks: Ticks) -> (Color?, Color?) {
+  claim result.0 == result.1
+
+  var plain: Color? = none, staggered: Color? = none
+  _ = Schedule.new(wheel, load_ticks) catch e { plain = e.color }
+  _ = Schedule.staggered(wheel, load_ticks) catch e { staggered = e.color }
+  (plain, staggered)
 }
 
 // At each tick of a flash, its own color's filter is in the light, and no spoke is.

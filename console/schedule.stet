@@ -66,6 +66,13 @@ pub fn Schedule.new(take wheel: Wheel, load_ticks: Ticks) -> Schedule fails NoTi
     is_spread_evenly(result.passes, measure(wheel.windows, load_ticks, result.depth), result.unit)
   }
 
+  // Every turn gives the same light, however the wheel's turns are counted.
+  claim if succeeds {
+    every size in 1..wheel.windows.size + 1 {
+      if wheel.repeats_after(size) { has_equal_turns(result.passes, size, result.unit) }
+    }
+  }
+
   var depth: Depth = level_bits
   loop {
     // There's no time for any of the depths that have been tried.
@@ -87,6 +94,13 @@ pub fn Schedule.new(take wheel: Wheel, load_ticks: Ticks) -> Schedule fails NoTi
     if unit > 0 {
       passes = share_out(rooms, load_ticks, depth, unit)
       proof plain_passes_have_weights(passes, depth)
+      prove every size in 1..wheel.windows.size + 1 {
+        if wheel.repeats_after(size) { has_equal_turns(passes, size, unit) }
+      } by {
+        rooms_repeat(wheel, rooms, load_ticks, depth, size)
+        turns_are_equal(passes, rooms, size, color)
+      }
+
       return Schedule { wheel, load_ticks, depth, unit, passes }
     }
 
@@ -223,6 +237,15 @@ spec fn is_spread_evenly(passes: [Pass], rooms: [Room], unit: Int) -> Bool {
     every count in 0..passes.size + 1 {
       shown = total_unit(passes[..count], color)
       (shown * all_room - unit * total_room(rooms[..count], color)).abs() < all_room
+    }
+  }
+}
+
+// Whether each color has had exactly its share of `unit`, after each turn of `size` passes.
+pub spec fn has_equal_turns(passes: [Pass], size: Int, unit: Int) -> Bool {
+  size >= 1 and every count in 0..passes.size + 1 {
+    count % size != 0 or every color: Color {
+      total_unit(passes[..count], color) * passes.size == unit * count
     }
   }
 }

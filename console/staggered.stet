@@ -52,10 +52,7 @@ pub fn Schedule.staggered(take wheel: Wheel, load_ticks: Ticks) -> Schedule fail
     return staggered
   }
 
-  if not keeps_rules(plain.passes, plain.passes, turn_size, plain.depth, plain.unit) {
-    panic("the plain schedule's turns aren't alike")
-  }
-
+  proof plain_turns_keep_pace(plain, turn_size)
   proof all_turns_are_fair(plain, turn_size)
   plain
 }

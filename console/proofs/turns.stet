@@ -78,3 +78,130 @@ proof fn turn_is_fair(passes: [Pass], start: Int, size: Int, bit: Bit, ticks: In
         + plane_ticks(passes[start..start + size], color, bit)
   }
 }
+
+spec fn repeat_after(rooms: [Room], size: Int) -> Bool {
+  size >= 1 and rooms.size % size == 0 and every i in size..rooms.size {
+    rooms[i].unit == rooms[i - size].unit and rooms[i].window.color == rooms[i - size].window.color
+  }
+}
+
+proof fn rooms_repeat(wheel: Wheel, rooms: [Room], load_ticks: Ticks, depth: Depth, size: Int) {
+  require wheel.repeats_after(size), rooms.size == wheel.windows.size
+  require every i, room in rooms { room.window == wheel.windows[i] }
+  require every room in rooms {
+    is_usable(room, load_ticks, depth)
+      and not has_time(room.window, load_ticks, depth, room.unit + 1)
+  }
+
+  claim repeat_after(rooms, size)
+}
+
+proof fn room_of_a_later_turn(rooms: [Room], size: Int, color: Color, count: Int) {
+  require repeat_after(rooms, size), 0 <= count, count + size <= rooms.size
+  decreases count
+  claim total_room(rooms[..count + size], color)
+    == total_room(rooms[..count], color) + total_room(rooms[..size], color)
+
+  if count > 0 { room_of_a_later_turn(rooms, size, color, count - 1) }
+}
+
+proof fn room_of_turns(rooms: [Room], size: Int, color: Color, turns: Int) {
+  require repeat_after(rooms, size), 0 <= turns, turns * size <= rooms.size, size <= rooms.size
+  decreases turns
+  claim total_room(rooms[..turns * size], color) == turns * total_room(rooms[..size], color)
+
+  if turns > 0 {
+    room_of_turns(rooms, size, color, turns - 1)
+    room_of_a_later_turn(rooms, size, color, (turns - 1) * size)
+  }
+}
+
+// The unit is the tightest color's room, which divides evenly among the turns. So at the end of a
+// turn, there's nothing for `share_out` to carry.
+proof fn turns_are_equal(passes: [Pass], rooms: [Room], size: Int, tightest: Color) {
+  spec unit = total_room(rooms, tightest)
+
+  require repeat_after(rooms, size),
+    size <= rooms.size,
+    passes.size == rooms.size,
+    is_spread_evenly(passes, rooms, unit)
+
+  claim has_equal_turns(passes, size, unit)
+
+  turns = rooms.size / size
+  room_of_turns(rooms, size, tightest, turns)
+  prove every count in 0..passes.size + 1 {
+    every color: Color {
+      if count % size == 0 {
+        total_unit(passes[..count], color) * passes.size == unit * count
+      }
+    }
+  } by {
+    room_of_turns(rooms, size, color, turns)
+    room_of_turns(rooms, size, color, count / size)
+    nothing_is_carried(
+      total_unit(passes[..count], color),
+      count / size,
+      turns,
+      total_room(rooms[..size], color),
+      total_room(rooms[..size], tightest),
+    )
+  }
+}
+
+proof fn nothing_is_carried(shown: Int, done: Int, turns: Int, room: Int, turn_unit: Int) {
+  require (shown * (turns * room) - turns * turn_unit * (done * room)).abs() < turns * room
+  claim shown == done * turn_unit
+}
+
+proof fn plain_turns_keep_pace(schedule: Schedule, size: Int) {
+  spec passes = schedule.passes
+
+  require schedule.is_plain(),
+    1 <= size <= passes.size,
+    has_equal_turns(passes, size, schedule.unit)
+
+  claim every bit: Bit {
+    keeps_pace(passes, size, bit, schedule.unit * weight(schedule.depth, bit))
+  }
+
+  prove schedule.unit * size >= passes.size by {
+    prove total_unit(passes[..size], :red) * passes.size == schedule.unit * size
+  }
+
+  prove every count in 0..passes.size + 1 {
+    every bit: Bit {
+      if count % size == 0 {
+        is_level_after(passes, count, bit, schedule.unit * weight(schedule.depth, bit))
+      }
+    }
+  } by {
+    if count % size == 0 {
+      plain_passes_are_level(passes, schedule.depth, schedule.unit, count, bit)
+    }
+  }
+}
+
+proof fn plain_passes_are_level(passes: [Pass], depth: Depth, unit: Int, count: Int, bit: Bit) {
+  require 0 <= count <= passes.size, every pass in passes { is_binary(pass, depth) }
+  require every color: Color {
+    total_unit(passes[..count], color) * passes.size == unit * count
+  }
+
+  claim is_level_after(passes, count, bit, unit * weight(depth, bit))
+
+  plain_passes_have_weights(passes[..count], depth)
+  prove every color: Color {
+    plane_ticks(passes[..count], color, bit) * passes.size == unit * weight(depth, bit) * count
+  }
+}
+
+pub proof fn plain_turns_are_fair(schedule: Schedule, size: Int) {
+  require schedule.is_plain(),
+    1 <= size <= schedule.passes.size,
+    has_equal_turns(schedule.passes, size, schedule.unit)
+  claim schedule.has_fair_turns(size)
+
+  plain_turns_keep_pace(schedule, size)
+  turns_are_fair(schedule, size, size)
+}
