@@ -17,6 +17,7 @@ pub proof fn turns_are_made_of_shortest(wheel: Wheel, shortest: Int, size: Int) 
   require every less in 1..shortest { not wheel.repeats_after(less) }
   claim size % shortest == 0
 
+  // Either turn is a step after which the wheel looks the same.
   repeats_forever(wheel, shortest)
   repeats_forever(wheel, size)
   step_is_multiple(wheel, shortest, size)
@@ -29,11 +30,7 @@ proof fn repeats_forever(wheel: Wheel, size: Int) {
   prove every place: Int {
     place < 0 or wheel.segment_at(place + size) == wheel.segment_at(place)
   } by {
-    if place >= 0 {
-      is_as_in_first_turn(wheel, size, place % wheel.windows.size)
-      is_as_in_first_turn(wheel, size, (place + size) % wheel.windows.size)
-      prove place % wheel.windows.size % size == (place + size) % wheel.windows.size % size
-    }
+    if place >= 0 { is_as_in_first_turn(wheel, size, place % wheel.windows.size) }
   }
 }
 
@@ -57,6 +54,7 @@ proof fn step_is_multiple(wheel: Wheel, shortest: Int, step: Int) {
     remainder_is_a_step(wheel, step, shortest)
     step_is_multiple(wheel, shortest, step % shortest)
   } else if step > 0 {
+    // A shorter step would have to divide the frame, and then it would be a shorter turn.
     prove wheel.is_same_after(count)
     remainder_is_a_step(wheel, count, step)
     step_is_multiple(wheel, shortest, count % step)
@@ -70,8 +68,5 @@ proof fn remainder_is_a_step(wheel: Wheel, long: Int, short: Int) {
   decreases long
   claim wheel.is_same_after(long % short)
 
-  if long >= short {
-    prove wheel.is_same_after(long - short)
-    remainder_is_a_step(wheel, long - short, short)
-  }
+  if long >= short { remainder_is_a_step(wheel, long - short, short) }
 }
