@@ -22,6 +22,7 @@ There are none.
 - On a plain schedule, a segment that's too short for all the kept planes stays dark, if another of its color has time for them.
 - On a plain schedule, a color's segments share its light in whole ticks a level, in proportion to what each has time for. So one whose share is under a tick may stay dark too.
 - On a staggered schedule, a segment shows any of the kept planes, each at most once and for at least a tick. In every turn, each plane gets the same ticks in red, green and blue.
+- A staggered segment's flashes go from longest to shortest. A color's segments share a turn's top plane as they share the plain schedule's light, and each other plane goes to those with the most room. A low plane that takes several turns is scattered through the frame.
 - A wheel whose segments repeat within a turn is staggered as the shorter wheel turning more often.
 - Segments are only red, green and blue. No color is brighter for having more of the wheel, and its spare time is dark.
 - Turns and pixels have no limit but memory.

@@ -3,7 +3,8 @@
 // The top two planes are in every turn. Each lower one goes into as few turns as it can, and the
 // next plane carries on from where it stopped. These are five planes in two turns of one color:
 //
-//   plane    77777777..6666......5555......4..       77777777..6666......3........
+//   first    77777777..6666......5555......3.........
+//   second   77777777..6666......44..................
 //
 // This is a quick search and not a complete one. Nothing here is proved, since `Schedule.staggered`
 // checks what it finds.
