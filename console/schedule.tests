@@ -90,16 +90,18 @@ test "the check on staggered schedules refuses each kind of wrong answer" {
 test "the check refuses a lit segment that goes dark, and a top plane that misses a turn" {
   wheel = Wheel.new([Color.red, :green, :blue, :green].map(color => segment(color, 255)), turns: 2)
   plain = Schedule.new(wheel, 0).passes
-  (top, next, is_right) = each(
-    ([2, 1, 2, 1, 2, 1, 2, 1], [1, 1, 1, 0, 1, 0, 1, 1], true),
-    ([2, 2, 2, 0, 2, 1, 2, 1], [1, 1, 1, 0, 1, 0, 1, 1], false),
-    ([1, 1, 1, 0, 1, 1, 1, 0], [0, 0, 0, 0, 1, 0, 1, 1], false),
+
+  // These are the unit, and each window's ticks for bits 7 and 6.
+  (unit, top, next, is_right) = each(
+    (2, [2, 1, 2, 1, 2, 1, 2, 1], [1, 1, 1, 0, 1, 0, 1, 1], true),
+    (2, [2, 2, 2, 0, 2, 1, 2, 1], [1, 1, 1, 0, 1, 0, 1, 1], false),  // A green goes dark.
+    (1, [1, 1, 1, 0, 1, 1, 1, 0], [0, 0, 0, 0, 1, 0, 1, 1], false),  // So does bit 6, for a turn.
   )
 
   passes = List.filled_by(8, i => {
     Slot { window: wheel.windows[i], ticks: [0, 0, 0, 0, 0, 0, next[i], top[i]] }.lay_out(0)
   })
 
-  expect keeps_rules(passes, plain, 4, 2, top[0]) == is_right
-  expect check_plane(passes, 4, 6, top[0]) == (top[0] == 2)
+  expect keeps_rules(passes, plain, 4, 2, unit) == is_right
+  expect check_plane(passes, 4, 6, unit) == (unit == 2)
 }

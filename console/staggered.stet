@@ -109,12 +109,8 @@ fn check_plane(passes: [Pass], turn_size: TurnSize, bit: Bit, ticks: Int) -> Boo
       if count % turn_size == 0 { is_level_after(passes, count, bit, ticks) }
     }
 
-    shown[Int(pass.window.color)] += pass.flashes.sum(flash => if flash.bit == bit {
-      Int(flash.ticks)
-    } else {
-      0
-    })
-
+    lit = pass.flashes.sum(flash => if flash.bit == bit { Int(flash.ticks) } else { 0 })
+    shown[Int(pass.window.color)] += lit
     if (i + 1) % turn_size == 0 {
       due = if is_top { ticks * (i + 1) / passes.size } else { shown[0] }
       if shown != [due; 3] { return false }
