@@ -68,5 +68,8 @@ proof fn remainder_is_a_step(wheel: Wheel, long: Int, short: Int) {
   decreases long
   claim wheel.is_same_after(long % short)
 
-  if long >= short { remainder_is_a_step(wheel, long - short, short) }
+  if long >= short {
+    prove wheel.is_same_after(long - short)  // That's a long step forward and a short one back.
+    remainder_is_a_step(wheel, long - short, short)
+  }
 }
