@@ -92,7 +92,7 @@ pub fn Schedule.new(take wheel: Wheel, load_ticks: Ticks) -> Schedule fails NoTi
     }
 
     if unit > 0 {
-      passes = share_out(rooms, load_ticks, depth, unit)
+      passes = share_out(rooms, load_ticks, depth, unit, before: [])
       proof plain_passes_have_weights(passes, depth)
       prove every size in 1..wheel.windows.size + 1 {
         if wheel.repeats_after(size) { has_equal_turns(passes, size, unit) }
@@ -188,7 +188,14 @@ fn tightest_color(rooms: [Room]) -> Color {
 
 // Divides each color's unit among its windows, in proportion to what each has time for. Filling the
 // first windows instead would bunch the light together, and waste a fast wheel.
-fn share_out(rooms: [Room], load_ticks: Ticks, depth: Depth, unit: Ticks) -> List<Pass> {
+// A share is rounded down, unless its window had a longer one in `before`, which may be empty.
+fn share_out(
+  rooms: [Room],
+  load_ticks: Ticks,
+  depth: Depth,
+  unit: Ticks,
+  before: [Pass],
+) -> List<Pass> {
   proved require every room in rooms { is_usable(room, load_ticks, depth) }
   proved require every color: Color { 1 <= unit <= total_room(rooms, color) }
   claim result.size == rooms.size
@@ -201,9 +208,9 @@ fn share_out(rooms: [Room], load_ticks: Ticks, depth: Depth, unit: Ticks) -> Lis
   all_room = [capacity(rooms, :red), capacity(rooms, :green), capacity(rooms, :blue)]
   var passes = List<Pass>(), carry = [0; 3]
   for done, room in rooms {
-    // What a share loses in rounding down is carried to the next window of its color.
+    // What a share loses or gains in rounding is carried to the next window of its color.
     invariant every color: Color {
-      0 <= carry[Int(color)] < all_room[Int(color)]
+      -all_room[Int(color)] < carry[Int(color)] < all_room[Int(color)]
         and total_unit(passes, color) * all_room[Int(color)] + carry[Int(color)]
           == unit * total_room(rooms[..done], color)
     }
@@ -212,10 +219,11 @@ fn share_out(rooms: [Room], load_ticks: Ticks, depth: Depth, unit: Ticks) -> Lis
 
     channel = Int(room.window.color)
     due = unit * room.unit + carry[channel]
-    share = due / all_room[channel]
+    had = before.get(done)?.unit else 0
+    share = had.clamp(due.floor_div(all_room[channel]), due.ceil_div(all_room[channel]))
     prove share <= room.unit  // The carry never makes a share too long for its window.
     passes.push(lay_out(room.window, load_ticks, depth, share))
-    carry[channel] = due % all_room[channel]
+    carry[channel] = due - share * all_room[channel]
   }
 
   passes
