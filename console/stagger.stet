@@ -14,7 +14,7 @@ import ./pass { Bit, Depth, Pass, level_bits }
 import ./slot { Slot }
 import ./wheel { Ticks }
 
-const top_bit = level_bits - 1
+pub const top_bit = level_bits - 1
 
 // `slots` has a slot for each of the wheel's windows.
 pub data Draft { unit: Ticks, slots: List<Slot> }
@@ -85,7 +85,7 @@ fn Planner.draft(self, depth: Depth, unit: Ticks) -> Draft? {
 }
 
 // Any two runs of equally many turns get the same ticks, to within one.
-fn even_share(ticks: Int, turn: Int, turns: Int) -> Int {
+pub fn even_share(ticks: Int, turn: Int, turns: Int) -> Int {
   ticks * (turn + 1) / turns - ticks * turn / turns
 }
 

@@ -1,0 +1,90 @@
+// Shortens a staggered schedule's flashes to a smaller unit. Flashes that fitted in a window still
+// do when they're shorter, so this needs no search.
+//
+// Nothing here is proved, since `Schedule.dimmed` checks the result.
+
+import ./color { Color }
+import ./pass { Bit, Depth, Pass, level_bits }
+import ./slot { Slot }
+import ./stagger { even_share, top_bit }
+import ./wheel { Ticks }
+
+// `passes` have `old_unit`. The new one is at most that, and at least `Planner.shortest_unit`.
+pub fn shorten(
+  passes: [Pass],
+  turn_size: Size,
+  depth: Depth,
+  old_unit: Ticks,
+  unit: Ticks,
+) -> List<Slot> {
+  turns = passes.size / turn_size
+  sources = match_turns(top_two_ticks(depth, old_unit, turns), top_two_ticks(depth, unit, turns))
+  var slots = passes.map(pass => Slot { window: pass.window }), carry = [0; level_bits]
+  for turn, source in sources {
+    edit here = slots.chunk(turn, turn_size)
+    for i, pass in passes.chunk(source, turn_size) {
+      for flash in pass.flashes { here[i].ticks[flash.bit] = flash.ticks }
+    }
+
+    for place in 0..depth {
+      bit = level_bits - depth + place
+      ticks = if bit >= top_bit - 1 {
+        even_share(unit << place, turn, turns)
+      } else {
+        // What a low plane loses in rounding down is carried to the next turn that shows it.
+        had = here.sum(slot => if slot.window.color == :red { Int(slot.ticks[bit]) } else { 0 })
+        due = unit * had + carry[bit]
+        carry[bit] = due % old_unit
+        due / old_unit
+      }
+
+      for color in Color.all { trim(edit here, color, bit, ticks) }
+    }
+  }
+
+  slots
+}
+
+// Returns how long each turn shows the top two planes. They're rounded together, so that where one
+// total is at least another, so is each of its planes.
+fn top_two_ticks(depth: Depth, unit: Ticks, turns: Int) -> List<Int> {
+  top = unit << (depth - 1)
+  second = if depth == 1 { 0 } else { top / 2 }
+  List.filled_by(turns, turn => even_share(top, turn, turns) + even_share(second, turn, turns))
+}
+
+// Returns the old turn that each new one is made from. That's itself, unless the dimming is so
+// slight that an odd tick falls in a turn that lacked it, and may have no room for it. Then the
+// turns that change are paired in order of their ticks, so that none needs more than it had.
+fn match_turns(had: [Int], needs: [Int]) -> List<Int> {
+  var sources = List.filled_by(had.size, turn => Int(turn))
+  if sources.all(turn => needs[turn] <= had[turn]) { return sources }
+
+  changed = sources.filter(turn => needs[turn] != had[turn])
+  old_order = changed.sorted_by(turn => had[turn])
+  for rank, turn in changed.sorted_by(each => needs[each]) { sources[turn] = old_order[rank] }
+
+  sources
+}
+
+// Cuts one plane of one color down to `ticks` in this turn, in proportion to what each window has.
+// The top plane keeps a tick wherever it is, so that those windows stay lit.
+fn trim(edit turn: [Slot], color: Color, bit: Bit, ticks: Int) {
+  kept = if bit == top_bit { 1 } else { 0 }
+  var left = ticks, weight_left = 0
+  for slot in turn {
+    if slot.window.color == color and slot.ticks[bit] > 0 {
+      left -= kept
+      weight_left += slot.ticks[bit] - kept
+    }
+  }
+
+  for edit slot in turn {
+    weight = slot.ticks[bit] - kept
+    if slot.window.color != color or weight <= 0 { continue }
+    share = left * weight / weight_left
+    slot.ticks[bit] = kept + share
+    left -= share
+    weight_left -= weight
+  }
+}

@@ -1,0 +1,57 @@
+import ./schedule { Schedule }
+import ./wheel { Segment, Wheel }
+
+// Each window's ticks for one plane of one color, once the schedule has this unit.
+fn ticks_at(schedule: Schedule, unit: Ticks, color: Color, bit: Bit) -> List<Int> {
+  shorten(schedule.passes, schedule.wheel.turn_size(), schedule.depth, schedule.unit, unit)
+    .filter(slot => slot.window.color == color)
+    .map(slot => Int(slot.ticks[bit]))
+}
+
+test "each plane is shortened in the turns that had it" {
+  schedule = Schedule.staggered(Wheel.rgb(160, 50, turns: 2), 40)
+  (color, bit) = (each(Color.all), each(0..8))
+  before = schedule.passes
+    .filter(pass => pass.window.color == color)
+    .map(pass => pass.flashes.sum(flash => if flash.bit == bit { Int(flash.ticks) } else { 0 }))
+  expect ticks_at(schedule, 4, color, bit) == before
+  expect ticks_at(schedule, 1, color, bit) == before.map(ticks => ticks / 4)
+}
+
+test "a short window keeps a tick of the top plane" {
+  lengths: List<(Color, Ticks)> = [
+    (:green, 30),
+    (:green, 900),
+    (:green, 0),
+    (:red, 900),
+    (:blue, 900),
+  ]
+  wheel = Wheel.new(lengths.map(((color, ticks)) => Segment { color, ticks, spoke_ticks: 0 }))
+  var turn = wheel.windows.map(window => Slot { window, ticks: [window.end - window.start; 8] })
+  trim(edit turn, :green, 7, 4)
+  trim(edit turn, :green, 6, 4)
+  expect turn.map(slot => slot.ticks[7]) == [1, 3, 0, 900, 900]
+  expect turn.map(slot => slot.ticks[6]) == [0, 4, 0, 900, 900]
+}
+
+test "turns trade places only if one would need more than it had" {
+  expect match_turns([4, 5, 4, 5, 5], [4, 4, 4, 4, 5]) == [0, 1, 2, 3, 4]
+  expect match_turns([4, 5, 4, 5, 5], [4, 4, 5, 4, 5]) == [0, 2, 3, 1, 4]
+}
+
+test "no turn needs more of either top plane than the one that it's made from had" {
+  (depth, turns) = (each(1..=4), each(1..=13))
+  for old_unit in 1..=3 * turns {
+    for unit in 1..=old_unit {
+      sources =
+        match_turns(top_two_ticks(depth, old_unit, turns), top_two_ticks(depth, unit, turns))
+      expect Set.of(sources).size == turns
+      for turn, source in sources {
+        for place in max(depth - 2, 0)..depth {
+          expect even_share(unit << place, turn, turns)
+            <= even_share(old_unit << place, source, turns)
+        }
+      }
+    }
+  }
+}
