@@ -32,6 +32,7 @@ pub type Flash = pass.Flash
 pub type Pass = pass.Pass
 pub type Schedule = schedule.Schedule
 pub type NoTime = schedule.NoTime
+pub type DimError = schedule.DimError
 
 pub type Velocity = motion.Velocity
 pub type Sprite = scene.Sprite

@@ -1,13 +1,14 @@
 // Plans a whole frame: how many bitplanes there's time for, and when each one is shown.
 
-part staggered, proofs/turns
+part dimmed, staggered, proofs/turns
 
 import ./color { Color }
 import ./pass {
   Bit, Depth, Pass, has_time, is_binary, is_on_time, is_prompt, is_well_formed, lay_out, level_bits,
   longest_unit, ticks_of, valid_pass_has_time,
 }
-import ./stagger { Draft, Planner }
+import ./shorten { shorten }
+import ./stagger { Draft, Planner, shortest_unit }
 import ./wheel { Ticks, Wheel, Window, turns_are_made_of_shortest }
 
 // None of this color's segments leaves the time to load even one bitplane.
@@ -20,13 +21,15 @@ NoTime is Shown {
 }
 
 // `passes` has a pass for each of the wheel's windows. `unit` is how long each color's least
-// significant remaining plane is shown for, over the whole frame.
+// significant remaining plane is shown for, over the whole frame. `is_staggered` is false for the
+// plain schedule, even if it came from `Schedule.staggered`.
 pub type Schedule {
   pub readonly wheel: Wheel,
   pub readonly load_ticks: Ticks,
   pub readonly depth: Depth,
   pub readonly unit: Ticks,
   pub readonly passes: List<Pass>,
+  pub readonly is_staggered: Bool,
 }
   claim @unit >= 1
   claim @passes.size == @wheel.windows.size
@@ -101,7 +104,7 @@ pub fn Schedule.new(take wheel: Wheel, load_ticks: Ticks) -> Schedule fails NoTi
         turns_are_equal(passes, rooms, size, color)
       }
 
-      return Schedule { wheel, load_ticks, depth, unit, passes }
+      return Schedule { wheel, load_ticks, depth, unit, passes, is_staggered: false }
     }
 
     if depth == 1 { fail NoTime { color } }

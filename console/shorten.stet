@@ -9,7 +9,7 @@ import ./slot { Slot }
 import ./stagger { even_share, top_bit }
 import ./wheel { Ticks }
 
-// `passes` have `old_unit`. The new one is at most that, and at least `Planner.shortest_unit`.
+// `passes` have `old_unit`. The new one is at most that, and at least `stagger.shortest_unit`.
 pub fn shorten(
   passes: [Pass],
   turn_size: Size,

@@ -33,7 +33,7 @@ pub fn Planner.new(plain: [Pass], load_ticks: Ticks, turn_size: Size) -> Planner
 
 // Returns a draft of `depth` planes, with as long a unit above `to_beat` as it can find.
 pub fn Planner.brightest(self, depth: Depth, to_beat: Ticks) -> Draft? {
-  var best = try @draft(depth, max(@shortest_unit(depth), to_beat + 1))
+  var best = try @draft(depth, max(shortest_unit(@plain, @turn_order.size, depth), to_beat + 1))
   var high = @plain.sum(pass => pass.window.end - pass.window.start) / 3 / ((1 << depth) - 1)
   while best.unit < high {
     middle = (best.unit + high + 1) / 2
@@ -44,10 +44,10 @@ pub fn Planner.brightest(self, depth: Depth, to_beat: Ticks) -> Draft? {
 }
 
 // Each turn needs a tick of the second plane, and one of the top plane for each lit window.
-fn Planner.shortest_unit(self, depth: Depth) -> Int {
-  var top_ticks = min(depth, 2) * @turn_order.size
+pub fn shortest_unit(plain: [Pass], turns: Size, depth: Depth) -> Int {
+  var top_ticks = min(depth, 2) * turns
   for color in Color.all {
-    top_ticks = max(top_ticks, @plain.count(pass => pass.window.color == color and pass.unit > 0))
+    top_ticks = max(top_ticks, plain.count(pass => pass.window.color == color and pass.unit > 0))
   }
 
   top_ticks.ceil_div(1 << (depth - 1))

@@ -47,7 +47,7 @@ pub fn Schedule.staggered(take wheel: Wheel, load_ticks: Ticks) -> Schedule fail
       panic("the search broke a rule of staggered schedules")
     }
 
-    staggered = Schedule { wheel: plain.wheel, load_ticks, depth, unit, passes }
+    staggered = Schedule { wheel: plain.wheel, load_ticks, depth, unit, passes, is_staggered: true }
     proof all_turns_are_fair(staggered, turn_size)
     return staggered
   }

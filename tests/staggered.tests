@@ -1,11 +1,11 @@
 import colorwheel { Color, NoTime, Pass, Schedule, Segment, Wheel }
 import random
 
-fn segments_of(colors: [Color], ticks: Int, spoke_ticks: Int) -> List<Segment> {
+pub fn segments_of(colors: [Color], ticks: Int, spoke_ticks: Int) -> List<Segment> {
   colors.map(color => Segment { color, ticks, spoke_ticks })
 }
 
-fn ticks_of(passes: [Pass], color: Color, bit: Int) -> Int {
+pub fn ticks_of(passes: [Pass], color: Color, bit: Int) -> Int {
   var ticks = 0
   for pass in passes {
     for flash in pass.flashes {

@@ -5,9 +5,9 @@ import ./model
 
 const black = Rgb(0, 0, 0)
 
-fn gray(level: Int) -> Rgb { Rgb(u8(level), u8(level), u8(level)) }
+pub fn gray(level: Int) -> Rgb { Rgb(u8(level), u8(level), u8(level)) }
 
-fn still_view(schedule: Schedule, picture: Picture) -> Exposure {
+pub fn still_view(schedule: Schedule, picture: Picture) -> Exposure {
   Eye.still.watch(Frame.new(schedule, Scene { background: picture }, :between_frames))
 }
 
