@@ -4,7 +4,8 @@
 import colorwheel { Color, Picture, Rgb, Scene, Schedule, Segment, Sprite, Velocity, Wheel }
 import random { Rng }
 
-// A test that calls this runs twice, for the plain schedule and for the staggered one.
+// A test that calls this runs four times, for the plain schedule and the staggered one, each at
+// full light and dimmed.
 pub fn any_schedule(edit rng: Rng) -> Schedule {
   shortest = 1 << rng.below(9)
   var segments = List<Segment>()
@@ -28,11 +29,18 @@ pub fn any_schedule(edit rng: Rng) -> Schedule {
   // The model takes a tick at a time, so only short segments get many turns.
   most_turns = (256 / shortest).clamp(2, 12)
   wheel = Wheel.new(segments, turns: 1 + rng.below(most_turns))
-  if each(false, true) {
+  schedule = if each(false, true) {
     Schedule.staggered(wheel, load_ticks)
   } else {
     Schedule.new(wheel, load_ticks)
   }
+
+  if each(false, true) { dimmed_toward(schedule, 1 + rng.below(99)) } else { schedule }
+}
+
+// Dims to this percent, or the next one up that isn't too low.
+fn dimmed_toward(schedule: Schedule, percent: Int) -> Schedule {
+  schedule.dimmed(percent) catch :too_low(_) { dimmed_toward(schedule, percent + 1) }
 }
 
 pub fn any_picture(edit rng: Rng, width: Int, height: Int) -> Picture {

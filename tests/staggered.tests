@@ -1,5 +1,5 @@
 import colorwheel { Color, NoTime, Pass, Schedule, Segment, Wheel }
-import random
+import random { Rng }
 
 pub fn segments_of(colors: [Color], ticks: Int, spoke_ticks: Int) -> List<Segment> {
   colors.map(color => Segment { color, ticks, spoke_ticks })
@@ -16,7 +16,7 @@ pub fn ticks_of(passes: [Pass], color: Color, bit: Int) -> Int {
   ticks
 }
 
-fn expect_prompt_flashes(schedule: Schedule) {
+pub fn expect_prompt_flashes(schedule: Schedule) {
   for pass in schedule.passes {
     expect Set.of(pass.flashes.map(flash => flash.bit)).size == pass.flashes.size
     expect pass.unit == (pass.flashes.map(flash => flash.ticks).min() else 0)
@@ -31,7 +31,7 @@ fn expect_prompt_flashes(schedule: Schedule) {
   }
 }
 
-fn expect_gray_turns(schedule: Schedule, turn_size: Int) {
+pub fn expect_gray_turns(schedule: Schedule, turn_size: Int) {
   for bit in 0..8 {
     turns = schedule.passes.chunks(turn_size).list()
     red = turns.map(turn => ticks_of(turn, :red, bit))
@@ -67,19 +67,22 @@ fn expect_rules(segments: [Segment], turns: Int, load_ticks: Int) {
   expect_gray_turns(staggered, segments.size)
 }
 
+pub fn odd_segments(edit rng: Rng, longest: Int) -> List<Segment> {
+  var colors =
+    Color.all + List.filled_by(rng.below(1 << rng.below(5)), _ => Color.all[rng.below(3)])
+  rng.shuffle(edit colors)
+  colors.map(color => Segment {
+    color,
+    ticks: 1 + (rng.below(longest) >> rng.below(3)),
+    spoke_ticks: rng.below(longest) >> rng.below(12),
+  })
+}
+
 test "odd wheels keep every rule" (seed: u32) {
   var rng = random.new(seed)
   for _ in 0..10 {
     longest = 2 << rng.below(20)
-    var colors =
-      Color.all + List.filled_by(rng.below(1 << rng.below(5)), _ => Color.all[rng.below(3)])
-    rng.shuffle(edit colors)
-    segments = colors.map(color => Segment {
-      color,
-      ticks: 1 + (rng.below(longest) >> rng.below(3)),
-      spoke_ticks: rng.below(longest) >> rng.below(12),
-    })
-
+    segments = odd_segments(edit rng, longest)
     turns = 1 + rng.below(1 << rng.below(6))
     load_ticks = rng.below(longest) >> rng.below(8)
     expect_rules(segments, turns, load_ticks)

@@ -1,0 +1,129 @@
+import colorwheel { Color, DimError, Pass, Schedule, Segment, Wheel }
+import random
+import ./staggered { expect_gray_turns, expect_prompt_flashes, odd_segments, segments_of, ticks_of }
+
+// The fewest segments after which the wheel repeats.
+fn turn_size(wheel: Wheel) -> Int {
+  shapes = wheel.windows.map(window => {
+    (window.color, window.end - window.start, window.spoke_end - window.end)
+  })
+
+  var size = 1
+  while shapes[..size].repeat(shapes.size / size) != shapes { size += 1 }
+  size
+}
+
+// Counts down to the longest unit that's within the percent and that the turns can share.
+fn expected_unit(given: Schedule, plain: Schedule, percent: Int) -> Int? {
+  size = turn_size(given.wheel)
+  turns = given.passes.size / size
+  steps = (1 << given.depth) - 1
+  for unit in reverse 1..given.lit_ticks(255) * percent / 100 / steps + 1 {
+    top_ticks = (unit << (given.depth - 1)) / turns
+    lights_all = Color.all.all(color => {
+      top_ticks >= plain.passes[..size].count(pass => pass.window.color == color and pass.unit > 0)
+    })
+
+    is_allowed = if given.is_staggered { top_ticks >= 2 and lights_all } else { unit % turns == 0 }
+    if is_allowed { return unit }
+  }
+
+  none
+}
+
+fn is_shortened(after: [Pass], before: [Pass]) -> Bool {
+  every i, pass in after {
+    pass.flashes.all(
+      flash => flash.ticks <= ticks_of(before[i..i + 1], pass.window.color, flash.bit)
+    )
+  }
+}
+
+// Tries every rule of dimming. Returns the dimmed schedule, or the given one if it's refused.
+fn dim_and_check(given: Schedule, percent: Int) -> Schedule {
+  plain = Schedule.new(given.wheel, given.load_ticks)
+  unit = expected_unit(given, plain, percent) else {
+    expect given.dimmed(percent) fails DimError.too_low(percent)
+    return given
+  }
+
+  dim = given.dimmed(percent)
+  expect (dim.wheel, dim.load_ticks, dim.depth) == (given.wheel, given.load_ticks, given.depth)
+  expect dim.unit == unit and 100 * dim.lit_ticks(255) <= percent * given.lit_ticks(255)
+  expect percent < 100 or dim == given
+
+  size = turn_size(given.wheel)
+  expect_prompt_flashes(dim)
+  expect_gray_turns(dim, size)
+  if given.is_staggered {
+    for i, pass in plain.passes { expect pass.unit == 0 or dim.passes[i].unit > 0 }
+
+    // Turns may trade places only if the second plane loses less than a tick in each.
+    if (given.unit - unit) << (dim.depth - 2) >= dim.passes.size / size {
+      expect is_shortened(dim.passes, given.passes)
+    } else {
+      for turn in dim.passes.chunks(size) {
+        expect given.passes.chunks(size).any(source => is_shortened(turn, source))
+      }
+    }
+  } else {
+    units = dim.passes.map(pass => pass.unit)
+    expect units == units[..size].repeat(units.size / size)
+    expect dim.passes.all(pass => pass.flashes.is_empty() or pass.flashes.size == dim.depth)
+    expect given != plain or is_shortened(dim.passes, given.passes)
+    for i, pass in given.passes { expect units[i] <= pass.unit + 1 }
+  }
+
+  dim
+}
+
+fn both_schedules(wheel: Wheel, load_ticks: Int) -> List<Schedule> {
+  plain = Schedule.new(wheel, load_ticks) catch _ { return [] }
+  [plain, Schedule.staggered(wheel, load_ticks)]
+}
+
+test "odd wheels keep every rule, however often they're dimmed" (seed: u32) {
+  var rng = random.new(seed)
+  for _ in 0..4 {
+    longest = 2 << rng.below(20)
+    wheel = Wheel.new(odd_segments(edit rng, longest), turns: 1 + rng.below(1 << rng.below(6)))
+    for schedule in both_schedules(wheel, rng.below(longest) >> rng.below(8)) {
+      var dim = schedule
+      for _ in 0..4 {
+        dim = dim_and_check(dim, 100 - (rng.below(100) >> rng.below(5)))
+      }
+    }
+  }
+}
+
+test "small wheels keep every rule, at every percent" {
+  (ticks, load_ticks) = each((7, 2), (23, 7), (40, 10), (40, 19))
+  more = each(0, 3)
+  segments = segments_of(Color.all, ticks, 1) + segments_of([Color.green].repeat(more), ticks, 0)
+  for schedule in both_schedules(Wheel.new(segments, turns: each(1, 2, 5, 12)), load_ticks) {
+    for percent in 1..=100 { _ = dim_and_check(schedule, percent) }
+  }
+}
+
+test "the longest frames keep every rule when they're dimmed" {
+  turns = each(1, 5, 85)
+  ticks = 0xffff_ffff / 3 / turns
+  for load_ticks in [0, 1, ticks / 5, ticks / 3, ticks / 2, ticks] {
+    for schedule in both_schedules(Wheel.rgb(ticks, 0, turns), load_ticks) {
+      for percent in [1, 50, 99, 100] { _ = dim_and_check(schedule, percent) }
+    }
+  }
+}
+
+test "a slow fade doesn't bunch a plain schedule's light in one of a color's segments" {
+  wheel =
+    Wheel.new(segments_of([:red, :blue], 25_500, 0) + segments_of([Color.green].repeat(5), 5100, 0))
+  var dim = Schedule.new(wheel, 0)
+  while dim.unit > 1 {
+    dim = dim_and_check(dim, 99)
+    for count in 1..=5 {
+      shown = dim.passes[2..2 + count].sum(pass => pass.unit)
+      expect (5 * shown - count * dim.unit).abs() < 5
+    }
+  }
+}
