@@ -209,13 +209,14 @@ proof fn flashes_by_planes(flashes: [Flash], level: u8) {
   if flashes.size > 0 { flashes_by_planes(flashes[..flashes.size - 1], level) }
 }
 
-// In each turn that was asked for, on either schedule, a still gray pixel's mirror is lit for as
-// many ticks under red, green and blue.
+// In each turn that was asked for, on either schedule and at any percent, a still gray pixel's
+// mirror is lit for as many ticks under red, green and blue.
 pub fn gray_stays_gray(
   segments: [Segment],
   turns: Int,
   load_ticks: Ticks,
   is_staggered: Bool,
+  percent: Int,
   picture: Picture,
   motion: SpriteMotion,
   x: Int,
@@ -229,13 +230,14 @@ pub fn gray_stays_gray(
   wheel = Wheel.new(segments, turns)
   size = segments.size
   prove wheel.repeats_after(size)
-  schedule = if is_staggered {
+  full = if is_staggered {
     Schedule.staggered(wheel, load_ticks)
   } else {
     Schedule.new(wheel, load_ticks)
   }
 
-  proof if not is_staggered { plain_turns_are_fair(schedule, size) }
+  proof if not is_staggered { plain_turns_are_fair(full, size) }
+  schedule = full.dimmed(percent)
   frame = Frame.new(schedule, Scene { background: picture }, motion)
 
   first = turn * size

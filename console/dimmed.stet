@@ -17,6 +17,26 @@ DimError is Shown {
 // Returns a schedule with the same planes, whose white is lit for `percent` of this one's time, or
 // as near below that as it can be while the turns stay even.
 pub fn Schedule.dimmed(self, percent: Int) -> Schedule fails DimError {
+  spec is_in_range = 1 <= percent <= 100
+
+  claim succeeds == (percent == 100 or (is_in_range and @can_dim_to(@unit * percent / 100)))
+  claim if fails :out_of_range(given) { given == percent and not is_in_range }
+  claim if fails :too_low(given) { given == percent and is_in_range }
+  claim if succeeds { result.has_planes_of(self) }
+  claim if succeeds {
+    if percent == 100 { identical(result, self) } else { result.is_prompt_and_even() }
+  }
+
+  // No level gets more light than was asked for, and one more step of the unit would be too much.
+  claim if succeeds {
+    every level: u8 { 100 * result.lit_ticks(level) <= percent * @lit_ticks(level) }
+  }
+
+  claim if succeeds {
+    step = if @is_staggered { 1 } else { @turns() }
+    100 * (result.unit + step) > percent * @unit
+  }
+
   if not (1 <= percent <= 100) { fail :out_of_range(percent) }
   if percent == 100 { return self }
 
@@ -27,27 +47,104 @@ pub fn Schedule.dimmed(self, percent: Int) -> Schedule fails DimError {
 
 // Every turn gives the same light, so the unit is rounded down to a multiple of the turns.
 fn Schedule.dim_plain(self, longest: Ticks) -> Schedule? {
-  turns = @passes.size / @wheel.turn_size()
+  proved require not @is_staggered, longest <= @unit
+  claim (result is not none) == @can_dim_to(longest)
+  claim if result is some(dimmer) {
+    longest - @turns() < dimmer.unit <= longest
+      and dimmer.has_planes_of(self)
+      and dimmer.is_prompt_and_even()
+  }
+
+  turn_size = @wheel.turn_size()
+  turns = @passes.size / turn_size
   unit = longest / turns * turns
   if unit == 0 { return none }
 
   rooms = measure(@wheel.windows, @load_ticks, @depth)
+  prove every color: Color { @unit <= total_room(rooms, color) } by {
+    units_fit_rooms(@passes, rooms, @load_ticks, @depth, color)
+  }
+
+  prove every i, pass in @passes { pass.unit <= rooms[i].unit } by {
+    if pass.unit > rooms[i].unit {
+      valid_pass_has_time(pass, @load_ticks, @depth, rooms[i].unit + 1)
+    }
+  }
+
   passes = share_out(rooms, @load_ticks, @depth, unit, before: @passes)
-  Schedule { ..self, unit, passes }
+  proof plain_passes_have_weights(passes, @depth)
+  proof rooms_repeat(@wheel, rooms, @load_ticks, @depth, turn_size)
+  proof turns_are_equal(passes, rooms, turn_size, unit, longest / turns)
+
+  dimmer = Schedule { ..self, unit, passes }
+  proof all_turns_are_equal(dimmer, turn_size)
+  proof plain_turns_keep_pace(dimmer, turn_size)
+  proof all_turns_are_fair(dimmer, turn_size)
+  dimmer
 }
 
 fn Schedule.dim_staggered(self, unit: Ticks) -> Schedule? {
-  turn_size = @wheel.turn_size()
-  plain = Schedule.new(@wheel, @load_ticks) catch _ {
-    panic("a staggered wheel has a plain schedule")
+  proved require @is_staggered
+  claim (result is not none) == @can_dim_to(unit)
+  claim if result is some(dimmer) {
+    dimmer.unit == unit and dimmer.has_planes_of(self) and dimmer.is_prompt_and_even()
   }
 
-  if unit < shortest_unit(plain.passes, @passes.size / turn_size, @depth) { return none }
+  turn_size = @wheel.turn_size()
+  plain = @plain_passes()
+  if unit < shortest_unit(plain, @passes.size / turn_size, @depth) { return none }
 
   passes = shorten(@passes, turn_size, @depth, @unit, unit).map(slot => slot.lay_out(@load_ticks))
-  if not keeps_rules(passes, plain.passes, turn_size, @depth, unit) {
+  if not keeps_rules(passes, plain, turn_size, @depth, unit) {
     panic("dimming broke a rule of staggered schedules")
   }
 
-  Schedule { ..self, unit, passes }
+  dimmer = Schedule { ..self, unit, passes }
+  proof all_turns_are_fair(dimmer, turn_size)
+  dimmer
+}
+
+// Returns the passes of the plain schedule for this wheel and load, at its full light.
+fn Schedule.plain_passes(self) -> List<Pass> {
+  claim result == Schedule.new(@wheel, @load_ticks).passes
+
+  plain = Schedule.new(@wheel, @load_ticks) catch _ { panic("a schedule's wheel has no time") }
+  plain.passes
+}
+
+// How often the wheel repeats in a frame.
+spec fn Schedule.turns(self) -> Int { @passes.size / @wheel.turn_size() }
+
+// A plain schedule needs a tick a level in every turn. A staggered one needs a tick of the second
+// plane in every turn, and one of the top plane for each window that has to stay lit.
+spec fn Schedule.can_dim_to(self, unit: Int) -> Bool {
+  if not @is_staggered { return unit >= @turns() }
+  top_ticks = unit * weight(@depth, level_bits - 1)
+  top_ticks >= min(@depth, 2) * @turns() and every color: Color {
+    top_ticks >= @plain_passes().count(pass => pass.window.color == color and pass.unit > 0)
+  }
+}
+
+spec fn Schedule.has_planes_of(self, other: Schedule) -> Bool {
+  identical(@wheel, other.wheel)
+    and @load_ticks == other.load_ticks
+    and @depth == other.depth
+    and @is_staggered == other.is_staggered
+}
+
+// What `Schedule.new` or `Schedule.staggered` claims about where the light goes.
+spec fn Schedule.is_prompt_and_even(self) -> Bool {
+  is_spread = if @is_staggered {
+    lights_all_of(@passes, @plain_passes())
+  } else {
+    is_spread_evenly(@passes, measure(@wheel.windows, @load_ticks, @depth), @unit)
+  }
+
+  is_spread
+    and (every pass in @passes { is_prompt(pass, @load_ticks) })
+    and every size in 1..@wheel.windows.size + 1 {
+      if @wheel.repeats_after(size) {
+        @has_fair_turns(size) and (@is_staggered or has_equal_turns(@passes, size, @unit))
+      }
+    }
 }

@@ -36,6 +36,7 @@ pub type Schedule {
   claim every i, pass in @passes { pass.window == @wheel.windows[i] }
   claim every pass in @passes { is_on_time(pass, @load_ticks) and is_well_formed(pass) }
   claim has_binary_weights(@passes, @depth, @unit)
+  claim @is_staggered or @is_plain()
 
 // Makes the plain schedule, in which a window shows all the planes or none. It keeps as many as
 // every color has time for, and then makes them as bright as it can.
@@ -101,7 +102,8 @@ pub fn Schedule.new(take wheel: Wheel, load_ticks: Ticks) -> Schedule fails NoTi
         if wheel.repeats_after(size) { has_equal_turns(passes, size, unit) }
       } by {
         rooms_repeat(wheel, rooms, load_ticks, depth, size)
-        turns_are_equal(passes, rooms, size, color)
+        room_of_turns(rooms, size, color, rooms.size / size)
+        turns_are_equal(passes, rooms, size, unit, total_room(rooms[..size], color))
       }
 
       return Schedule { wheel, load_ticks, depth, unit, passes, is_staggered: false }
@@ -201,6 +203,7 @@ fn share_out(
 ) -> List<Pass> {
   proved require every room in rooms { is_usable(room, load_ticks, depth) }
   proved require every color: Color { 1 <= unit <= total_room(rooms, color) }
+  proved require before.size <= rooms.size, every i, pass in before { pass.unit <= rooms[i].unit }
   claim result.size == rooms.size
   claim every i, pass in result { pass.window == rooms[i].window }
   claim every pass in result { is_on_time(pass, load_ticks) and is_binary(pass, depth) }
@@ -227,6 +230,15 @@ fn share_out(
     prove share <= room.unit  // The carry never makes a share too long for its window.
     passes.push(lay_out(room.window, load_ticks, depth, share))
     carry[channel] = due - share * all_room[channel]
+    prove every color: Color { carry[Int(color)].abs() < total_room(rooms, color) }
+    prove every color: Color {
+      total_unit(passes, color) * all_room[Int(color)] + carry[Int(color)]
+        == unit * total_room(rooms[..done + 1], color)
+    } by {
+      cases color == room.window.color
+    }
+
+    proof spread_goes_on(passes, rooms, unit)
   }
 
   passes
@@ -284,6 +296,17 @@ spec fn is_plain_for(schedule: Schedule, wheel: Wheel, load_ticks: Int) -> Bool 
 
 spec fn is_no_better(other: Schedule, depth: Int, unit: Int) -> Bool {
   other.depth < depth or (other.depth == depth and other.unit <= unit)
+}
+
+proof fn spread_goes_on(passes: [Pass], rooms: [Room], unit: Int) {
+  require 1 <= passes.size <= rooms.size, is_spread_evenly(passes[..passes.size - 1], rooms, unit)
+  require every color: Color {
+    all_room = total_room(rooms, color)
+    due = unit * total_room(rooms[..passes.size], color)
+    (total_unit(passes, color) * all_room - due).abs() < all_room
+  }
+
+  claim is_spread_evenly(passes, rooms, unit)
 }
 
 proof fn plain_passes_have_weights(passes: [Pass], depth: Depth) {

@@ -116,20 +116,17 @@ proof fn room_of_turns(rooms: [Room], size: Int, color: Color, turns: Int) {
   }
 }
 
-// The unit is the tightest color's room, which divides evenly among the turns. So at the end of a
-// turn, there's nothing for `share_out` to carry.
-proof fn turns_are_equal(passes: [Pass], rooms: [Room], size: Int, tightest: Color) {
-  spec unit = total_room(rooms, tightest)
-
+// If the unit divides evenly among the turns, `share_out` has nothing to carry at the end of one.
+proof fn turns_are_equal(passes: [Pass], rooms: [Room], size: Int, unit: Int, turn_unit: Int) {
   require repeat_after(rooms, size),
     size <= rooms.size,
     passes.size == rooms.size,
+    unit == rooms.size / size * turn_unit,
     is_spread_evenly(passes, rooms, unit)
 
   claim has_equal_turns(passes, size, unit)
 
   turns = rooms.size / size
-  room_of_turns(rooms, size, tightest, turns)
   prove every count in 0..passes.size + 1 {
     every color: Color {
       if count % size == 0 {
@@ -144,8 +141,21 @@ proof fn turns_are_equal(passes: [Pass], rooms: [Room], size: Int, tightest: Col
       count / size,
       turns,
       total_room(rooms[..size], color),
-      total_room(rooms[..size], tightest),
+      turn_unit,
     )
+  }
+}
+
+proof fn all_turns_are_equal(schedule: Schedule, shortest: TurnSize) {
+  spec wheel = schedule.wheel
+
+  require wheel.repeats_after(shortest), every less in 1..shortest { not wheel.repeats_after(less) }
+  require has_equal_turns(schedule.passes, shortest, schedule.unit)
+
+  claim every size in 1..wheel.windows.size + 1 {
+    if wheel.repeats_after(size) { has_equal_turns(schedule.passes, size, schedule.unit) }
+  } by {
+    turns_are_made_of_shortest(wheel, shortest, size)
   }
 }
 
