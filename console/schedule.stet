@@ -234,8 +234,6 @@ fn share_out(
     prove every color: Color {
       total_unit(passes, color) * all_room[Int(color)] + carry[Int(color)]
         == unit * total_room(rooms[..done + 1], color)
-    } by {
-      cases color == room.window.color
     }
 
     proof spread_goes_on(passes, rooms, unit)
