@@ -15,7 +15,7 @@
 9. On a plain schedule, each color's light is spread through the frame as its segments are, so every turn gives the same light.
 10. Gray stays gray: in each turn of the wheel, a still gray pixel is lit equally long in all three colors.
 11. Staggering never costs a plane, nor any light unless it gains a plane. It's refused exactly when the plain schedule is, for the same reason.
-12. On a staggered schedule, the top two planes (or the only one) are in every turn, each for the same time to within a tick, and no segment that the plain schedule lights goes dark.
+12. On a staggered schedule, the top two planes (or the only one) are in every turn, each for the same time to within a tick, and no segment that the undimmed plain schedule lights goes dark.
 13. A dimmed schedule never gives more light than was asked for, and gives as much as the other rules allow.
 14. Dimming never costs a plane.
 
