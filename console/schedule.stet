@@ -45,7 +45,10 @@ pub fn Schedule.new(take wheel: Wheel, load_ticks: Ticks) -> Schedule fails NoTi
   claim succeeds == has_time_for(wheel.windows, load_ticks, 1)
   claim if fails NoTime { color } { not can_show(wheel.windows, load_ticks, 1, color) }
   claim if succeeds {
-    identical(result.wheel, wheel) and result.load_ticks == load_ticks and result.is_plain()
+    identical(result.wheel, wheel)
+      and result.load_ticks == load_ticks
+      and result.is_plain()
+      and not result.is_staggered
   }
 
   claim if succeeds {

@@ -29,6 +29,10 @@ pub fn Schedule.staggered(take wheel: Wheel, load_ticks: Ticks) -> Schedule fail
     lights_all_of(result.passes, Schedule.new(wheel, load_ticks).passes)
   }
 
+  claim if succeeds {
+    result.is_staggered or identical(result, Schedule.new(wheel, load_ticks))
+  }
+
   // This is so however the wheel's turns are counted.
   claim if succeeds {
     every size in 1..wheel.windows.size + 1 {
