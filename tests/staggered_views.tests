@@ -11,7 +11,7 @@ pub fn still_view(schedule: Schedule, picture: Picture) -> Exposure {
   Eye.still.watch(Frame.new(schedule, Scene { background: picture }, :between_frames))
 }
 
-fn center_of(seen: Exposure, color: Color, y: Int) -> F64 {
+pub fn center_of(seen: Exposure, color: Color, y: Int) -> F64 {
   ticks = List.filled_by(seen.width, x => seen.lit_ticks(x, y, color))
   F64(List.filled_by(seen.width, x => x * ticks[x]).sum()) / F64(ticks.sum())
 }
