@@ -38,6 +38,11 @@ pub type Schedule {
   claim has_binary_weights(@passes, @depth, @unit)
   claim @is_staggered or @is_plain()
 
+  // Gray stays gray in each round of a staggered schedule, however it was made.
+  claim not @is_staggered or every size in 1..@passes.size + 1 {
+    if @wheel.has_rounds_of(size) { @has_fair_turns(size) }
+  }
+
 // Makes the plain schedule, in which a window shows all the planes or none. It keeps as many as
 // every color has time for, and then makes them as bright as it can.
 // `load_ticks` is how long the mirrors take to load one plane.

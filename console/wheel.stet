@@ -175,6 +175,18 @@ spec fn segment_of(window: Window) -> Segment {
   }
 }
 
+// Whether a round has `size` segments. That's the shortest repeat of the order of colors, whatever
+// the segments' lengths.
+pub spec fn Wheel.has_rounds_of(self, size: Int) -> Bool {
+  @colors_repeat_after(size) and every less in 1..size { not @colors_repeat_after(less) }
+}
+
+spec fn Wheel.colors_repeat_after(self, size: Int) -> Bool {
+  size >= 1
+    and @windows.size % size == 0
+    and every i in size..@windows.size { @windows[i].color == @windows[i - size].color }
+}
+
 // Returns the filter that's in the light, or none during a spoke or outside the frame.
 pub fn Wheel.color_at(self, tick: Int) -> Color? {
   claim every color: Color { (result == color) == @shows(color, tick) }

@@ -1,6 +1,9 @@
 import colorwheel { Color, DimError, Pass, Schedule, Segment, Wheel }
 import random
-import ./staggered { expect_gray_turns, expect_prompt_flashes, odd_segments, segments_of, ticks_of }
+import ./staggered {
+  expect_gray_turns, expect_prompt_flashes, odd_segments, round_size, segments_of, ticks_of,
+  uneven_rounds,
+}
 
 // The fewest segments after which the wheel repeats.
 fn turn_size(wheel: Wheel) -> Int {
@@ -13,18 +16,34 @@ fn turn_size(wheel: Wheel) -> Int {
   size
 }
 
+// Whether each round can have a tick of the second plane, and one of the top plane for each window
+// that the plain schedule lights. The odd ticks go to the rounds that need the most.
+fn can_light_rounds(plain: Schedule, top_ticks: Int) -> Bool {
+  rounds = plain.passes.chunks(round_size(plain.wheel)).list()
+  needs = rounds.map(round => {
+    lit = round.filter(pass => pass.unit > 0)
+    Color.all.map(color => lit.count(pass => pass.window.color == color)).max() else 0
+  })
+
+  for rank, need in needs.sorted().reversed() {
+    odd_tick = if rank < top_ticks % rounds.size { 1 } else { 0 }
+    if top_ticks / rounds.size + odd_tick < need { return false }
+  }
+
+  top_ticks / 2 >= rounds.size
+}
+
 // Counts down to the longest unit that's within the percent and that the turns can share.
 fn expected_unit(given: Schedule, plain: Schedule, percent: Int) -> Int? {
-  size = turn_size(given.wheel)
-  turns = given.passes.size / size
+  turns = given.passes.size / turn_size(given.wheel)
   steps = (1 << given.depth) - 1
   for unit in reverse 1..given.lit_ticks(255) * percent / 100 / steps + 1 {
-    top_ticks = (unit << (given.depth - 1)) / turns
-    lights_all = Color.all.all(color => {
-      top_ticks >= plain.passes[..size].count(pass => pass.window.color == color and pass.unit > 0)
-    })
+    is_allowed = if given.is_staggered {
+      can_light_rounds(plain, unit << (given.depth - 1))
+    } else {
+      unit % turns == 0
+    }
 
-    is_allowed = if given.is_staggered { top_ticks >= 2 and lights_all } else { unit % turns == 0 }
     if is_allowed { return unit }
   }
 
@@ -56,10 +75,11 @@ fn dim_and_check(given: Schedule, percent: Int) -> Schedule {
   expect_prompt_flashes(dim)
   expect_gray_turns(dim, size)
   if given.is_staggered {
+    expect_gray_turns(dim, round_size(given.wheel))
     for i, pass in plain.passes { expect pass.unit == 0 or dim.passes[i].unit > 0 }
 
-    // Turns may trade places only if the second plane loses less than a tick in each.
-    if (given.unit - unit) << (dim.depth - 2) >= dim.passes.size / size {
+    // Turns may trade places only if the second plane loses less than a tick in each round.
+    if (given.unit - unit) << (dim.depth - 2) >= dim.passes.size / round_size(given.wheel) {
       expect is_shortened(dim.passes, given.passes)
     } else {
       for turn in dim.passes.chunks(size) {
@@ -91,6 +111,20 @@ test "odd wheels keep every rule, however often they're dimmed" (seed: u32) {
       var dim = schedule
       for _ in 0..4 {
         dim = dim_and_check(dim, 100 - (rng.below(100) >> rng.below(5)))
+      }
+    }
+  }
+}
+
+test "wheels whose rounds differ keep every rule, however often they're dimmed" (seed: u32) {
+  var rng = random.new(seed)
+  for _ in 0..4 {
+    longest = 2 << rng.below(12)
+    wheel = Wheel.new(uneven_rounds(edit rng, longest), turns: 1 + rng.below(1 << rng.below(4)))
+    for schedule in both_schedules(wheel, rng.below(longest) >> rng.below(4)) {
+      var dim = schedule
+      for _ in 0..4 {
+        dim = dim_and_check(dim, 100 - (rng.below(100) >> rng.below(7)))
       }
     }
   }

@@ -16,6 +16,14 @@ pub fn ticks_of(passes: [Pass], color: Color, bit: Int) -> Int {
   ticks
 }
 
+// The fewest segments after which the order of colors repeats.
+pub fn round_size(wheel: Wheel) -> Int {
+  colors = wheel.windows.map(window => window.color)
+  var size = 1
+  while colors[..size].repeat(colors.size / size) != colors { size += 1 }
+  size
+}
+
 pub fn expect_prompt_flashes(schedule: Schedule) {
   for pass in schedule.passes {
     expect Set.of(pass.flashes.map(flash => flash.bit)).size == pass.flashes.size
@@ -65,6 +73,7 @@ fn expect_rules(segments: [Segment], turns: Int, load_ticks: Int) {
 
   expect_prompt_flashes(staggered)
   expect_gray_turns(staggered, segments.size)
+  if staggered.is_staggered { expect_gray_turns(staggered, round_size(wheel)) }
 }
 
 pub fn odd_segments(edit rng: Rng, longest: Int) -> List<Segment> {
@@ -76,6 +85,32 @@ pub fn odd_segments(edit rng: Rng, longest: Int) -> List<Segment> {
     ticks: 1 + (rng.below(longest) >> rng.below(3)),
     spoke_ticks: rng.below(longest) >> rng.below(12),
   })
+}
+
+// Repeats an order of colors. After the first round, a segment may be a few ticks longer, or much
+// shorter, or have no time at all.
+pub fn uneven_rounds(edit rng: Rng, longest: Int) -> List<Segment> {
+  round = odd_segments(edit rng, longest)
+  var segments = round.repeat(2 + rng.below(4))
+  for edit segment in segments[round.size..] {
+    match rng.below(16) {
+      0..=3 => segment.ticks += rng.below(3)
+      4 => segment.spoke_ticks += 1
+      5 => segment.ticks = segment.ticks >> rng.below(6)
+      else => {}
+    }
+  }
+
+  segments
+}
+
+test "wheels whose rounds differ keep every rule" (seed: u32) {
+  var rng = random.new(seed)
+  for _ in 0..10 {
+    longest = 2 << rng.below(20)
+    segments = uneven_rounds(edit rng, longest)
+    expect_rules(segments, 1 + rng.below(1 << rng.below(4)), rng.below(longest) >> rng.below(8))
+  }
 }
 
 test "odd wheels keep every rule" (seed: u32) {
