@@ -90,18 +90,28 @@ fn Schedule.dim_staggered(self, unit: Ticks) -> Schedule? {
     dimmer.unit == unit and dimmer.has_planes_of(self) and dimmer.is_prompt_and_even()
   }
 
-  turn_size = @wheel.turn_size()
+  (turn_size, round_size) = (@wheel.turn_size(), @wheel.round_size())
   plain = @plain_passes()
-  if unit < shortest_unit(plain, @passes.size / turn_size, @depth) { return none }
+  if unit << (@depth - 1) < fewest_top_ticks(lit_per_round(plain, round_size), @depth) {
+    return none
+  }
 
-  passes = shorten(@passes, turn_size, @depth, @unit, unit).map(slot => slot.lay_out(@load_ticks))
-  if not keeps_rules(passes, plain, turn_size, @depth, unit) {
+  passes = shorten(@passes, @wheel, @depth, @unit, unit).map(slot => slot.lay_out(@load_ticks))
+  if not keeps_rules(passes, plain, turn_size, round_size, @depth, unit) {
     panic("dimming broke a rule of staggered schedules")
   }
 
   dimmer = Schedule { ..self, unit, passes }
   proof all_turns_are_fair(dimmer, turn_size)
   dimmer
+}
+
+// `lit` has the most windows that one color has to light in each round.
+fn fewest_top_ticks(lit: [Int], depth: Depth) -> Int {
+  claim every ticks: Int { (ticks >= result) == can_light(lit, depth, ticks) }
+
+  most = lit.max() else panic("a wheel has no rounds")
+  max(min(depth, 2) * lit.size, lit.sum(count => max(count, most - 1)))
 }
 
 // Returns the passes of the plain schedule for this wheel and load, at its full light.
@@ -115,14 +125,18 @@ fn Schedule.plain_passes(self) -> List<Pass> {
 // How often the wheel repeats in a frame.
 spec fn Schedule.turns(self) -> Int { @passes.size / @wheel.turn_size() }
 
-// A plain schedule needs a tick a level in every turn. A staggered one needs a tick of the second
-// plane in every turn, and one of the top plane for each window that has to stay lit.
+// A plain schedule needs a tick a level in every turn.
 spec fn Schedule.can_dim_to(self, unit: Int) -> Bool {
   if not @is_staggered { return unit >= @turns() }
-  top_ticks = unit * weight(@depth, level_bits - 1)
-  top_ticks >= min(@depth, 2) * @turns() and every color: Color {
-    top_ticks >= @plain_passes().count(pass => pass.window.color == color and pass.unit > 0)
-  }
+  lit = lit_per_round(@plain_passes(), @wheel.round_size())
+  can_light(lit, @depth, unit * weight(@depth, level_bits - 1))
+}
+
+// Each round needs a tick of the second plane, and one of the top plane for each window that has to
+// stay lit. Nor may it be more than a tick behind any other.
+spec fn can_light(lit: [Int], depth: Depth, top_ticks: Int) -> Bool {
+  top_ticks >= min(depth, 2) * lit.size
+    and every other in lit { top_ticks >= lit.sum(count => max(count, other - 1)) }
 }
 
 spec fn Schedule.has_planes_of(self, other: Schedule) -> Bool {

@@ -7,6 +7,7 @@
 //   filter   rrrrrrrrrrrrrrrr||gggggggg     four planes, with a load of 3 ticks
 //   plane    77777777666655.4..77777777
 
+import ./color { Color }
 import ./wheel { Ticks, Window }
 
 pub const level_bits = 8
@@ -52,6 +53,25 @@ spec fn lit_tick(flashes: [Flash], number: Int) -> Int? {
   first = try flashes.first()
   if number < first.ticks { return first.start + number }
   lit_tick(flashes[1..], number - first.ticks)
+}
+
+// Returns the most windows that one color has lit, in each round of `size` passes.
+pub fn lit_per_round(passes: [Pass], size: Size) -> List<Int> {
+  claim result.size == passes.size / size
+  claim every i, most in result {
+    round = passes.chunk(i, size)
+    (every color: Color { lit_in(round, color) <= most })
+      and any color: Color { lit_in(round, color) == most }
+  }
+
+  List.filled_by(passes.size / size, i => {
+    round = passes.chunk(i, size)
+    max(lit_in(round, :red), max(lit_in(round, :green), lit_in(round, :blue)))
+  })
+}
+
+fn lit_in(passes: [Pass], color: Color) -> Int {
+  passes.count(pass => pass.window.color == color and pass.unit > 0)
 }
 
 // How long these flashes show one plane.

@@ -5,10 +5,10 @@ part dimmed, staggered, proofs/turns
 import ./color { Color }
 import ./pass {
   Bit, Depth, Pass, has_time, is_binary, is_on_time, is_prompt, is_well_formed, lay_out, level_bits,
-  longest_unit, ticks_of, valid_pass_has_time,
+  lit_per_round, longest_unit, ticks_of, valid_pass_has_time,
 }
 import ./shorten { shorten }
-import ./stagger { Draft, Planner, shortest_unit }
+import ./stagger { Draft, Planner }
 import ./wheel { Ticks, Wheel, Window, turns_are_made_of_shortest }
 
 // None of this color's segments leaves the time to load even one bitplane.

@@ -93,7 +93,10 @@ test "the check on staggered schedules refuses each kind of wrong answer" {
     Slot { window: windows[i], ticks: [0, 0, 0, 0, 0, last, next, top] }.lay_out(0)
   })
 
-  expect keeps_rules(passes, plain, 3, 3, 2) == is_right
+  expect keeps_rules(passes, plain, 3, 3, 3, 2) == is_right
+
+  // The same goes for the two rounds of one turn.
+  expect keeps_rules(passes, plain, 6, 3, 3, 2) == is_right
 }
 
 test "the check refuses a lit segment that goes dark, and a top plane that misses a turn" {
@@ -111,6 +114,6 @@ test "the check refuses a lit segment that goes dark, and a top plane that misse
     Slot { window: wheel.windows[i], ticks: [0, 0, 0, 0, 0, 0, next[i], top[i]] }.lay_out(0)
   })
 
-  expect keeps_rules(passes, plain, 4, 2, unit) == is_right
+  expect keeps_rules(passes, plain, each(4, 8), 4, 2, unit) == is_right
   expect check_plane(passes, 4, 6, unit) == (unit == 2)
 }

@@ -5,21 +5,23 @@
 
 import ./color { Color }
 import ./pass { Bit, Depth, Pass, level_bits }
-import ./slot { Slot }
+import ./slot { Slot, red_ticks }
 import ./stagger { even_share, top_bit }
-import ./wheel { Ticks }
+import ./wheel { Ticks, Wheel }
 
-// `passes` have `old_unit`. The new one is at most that, and at least `stagger.shortest_unit`.
+// `passes` have `old_unit`. The new one is at most that, and is one that `Schedule.dimmed` allows.
 pub fn shorten(
   passes: [Pass],
-  turn_size: Size,
+  wheel: Wheel,
   depth: Depth,
   old_unit: Ticks,
   unit: Ticks,
 ) -> List<Slot> {
-  turns = passes.size / turn_size
+  (turn_size, round_size) = (wheel.turn_size(), wheel.round_size())
+  (turns, rounds) = (passes.size / turn_size, passes.size / round_size)
   sources = match_turns(top_two_ticks(depth, old_unit, turns), top_two_ticks(depth, unit, turns))
   var slots = passes.map(pass => Slot { window: pass.window }), carry = [0; level_bits]
+  var shares = List.filled(rounds / turns, 0)
   for turn, source in sources {
     edit here = slots.chunk(turn, turn_size)
     for i, pass in passes.chunk(source, turn_size) {
@@ -28,21 +30,44 @@ pub fn shorten(
 
     for place in 0..depth {
       bit = level_bits - depth + place
-      ticks = if bit >= top_bit - 1 {
-        even_share(unit << place, turn, turns)
-      } else {
-        // What a low plane loses in rounding down is carried to the next turn that shows it.
-        had = here.sum(slot => if slot.window.color == :red { Int(slot.ticks[bit]) } else { 0 })
-        due = unit * had + carry[bit]
-        carry[bit] = due % old_unit
-        due / old_unit
+      for round, edit share in shares {
+        if bit >= top_bit - 1 {
+          share = even_share(unit << place, turn * rounds / turns + round, rounds)
+        } else {
+          // What a low plane loses in rounding down is carried to the next round that shows it.
+          due = unit * red_ticks(here.chunk(round, round_size), bit) + carry[bit]
+          carry[bit] = due % old_unit
+          share = due / old_unit
+        }
       }
 
-      for color in Color.all { trim(edit here, color, bit, ticks) }
+      if bit >= top_bit - 1 and shares.size > 1 { move_odd_ticks(edit shares, here, bit) }
+      for round, share in shares {
+        for color in Color.all { trim(edit here.chunk(round, round_size), color, bit, share) }
+      }
     }
   }
 
   slots
+}
+
+// A turn's rounds differ in length, so they can't trade places as turns do. Instead, the odd ticks
+// of a top plane go first to the rounds that need one to keep their windows lit, and never to one
+// that lacked it. Otherwise they stay where they are.
+fn move_odd_ticks(edit shares: [Int], turn: [Slot], bit: Bit) {
+  (least, odd_ticks) = (shares.sum() / shares.size, shares.sum() % shares.size)
+  order = List.filled_by(shares.size, round => round).sorted_by(round => {
+    slots = turn.chunk(round, turn.size / shares.size)
+    needs_one = bit == top_bit and Color.all.any(color => {
+      slots.count(slot => slot.window.color == color and slot.ticks[bit] > 0) > least
+    })
+
+    (not needs_one, red_ticks(slots, bit) == least, shares[round] == least)
+  })
+
+  for rank, round in order {
+    shares[round] = if rank < odd_ticks { least + 1 } else { least }
+  }
 }
 
 // Returns how long each turn shows the top two planes. They're rounded together, so that where one
@@ -67,19 +92,19 @@ fn match_turns(had: [Int], needs: [Int]) -> List<Int> {
   sources
 }
 
-// Cuts one plane of one color down to `ticks` in this turn, in proportion to what each window has.
+// Cuts one plane of one color down to `ticks` in this round, in proportion to what each window has.
 // The top plane keeps a tick wherever it is, so that those windows stay lit.
-fn trim(edit turn: [Slot], color: Color, bit: Bit, ticks: Int) {
+fn trim(edit round: [Slot], color: Color, bit: Bit, ticks: Int) {
   kept = if bit == top_bit { 1 } else { 0 }
   var left = ticks, weight_left = 0
-  for slot in turn {
+  for slot in round {
     if slot.window.color == color and slot.ticks[bit] > 0 {
       left -= kept
       weight_left += slot.ticks[bit] - kept
     }
   }
 
-  for edit slot in turn {
+  for edit slot in round {
     weight = slot.ticks[bit] - kept
     if slot.window.color != color or weight <= 0 { continue }
     share = left * weight / weight_left

@@ -3,7 +3,7 @@ import ./wheel { Segment, Wheel }
 
 // Each window's ticks for one plane of one color, once the schedule has this unit.
 fn ticks_at(schedule: Schedule, unit: Ticks, color: Color, bit: Bit) -> List<Int> {
-  shorten(schedule.passes, schedule.wheel.turn_size(), schedule.depth, schedule.unit, unit)
+  shorten(schedule.passes, schedule.wheel, schedule.depth, schedule.unit, unit)
     .filter(slot => slot.window.color == color)
     .map(slot => Int(slot.ticks[bit]))
 }

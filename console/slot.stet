@@ -27,6 +27,11 @@ pub fn Slot.room(self, load_ticks: Ticks) -> Int {
   if before_last >= load_ticks { before_last } else { max(as_last, 0) }
 }
 
+// Returns how long a round shows one plane in red, and so in each color.
+pub fn red_ticks(round: [Slot], bit: Bit) -> Int {
+  round.sum(slot => if slot.window.color == :red { Int(slot.ticks[bit]) } else { 0 })
+}
+
 // Starts each flash as soon as it can. None may have been given more than there was `room` for.
 pub fn Slot.lay_out(self, load_ticks: Ticks) -> Pass {
   claim result.window == @window

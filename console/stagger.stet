@@ -1,7 +1,7 @@
-// Looks for a way to deal the planes out over a wheel's turns, so that fewer of them are loaded.
+// Looks for a way to deal the planes out over a wheel's rounds, so that fewer of them are loaded.
 //
-// The top two planes are in every turn. Each lower one goes into as few turns as it can, and the
-// next plane carries on from where it stopped. These are five planes in two turns of one color:
+// The top two planes are in every round. Each lower one goes into as few rounds as it can, and the
+// next plane carries on from where it stopped. These are five planes in two rounds of one color:
 //
 //   first    77777777..6666......5555......3.........
 //   second   77777777..6666......44..................
@@ -10,7 +10,7 @@
 // checks what it finds.
 
 import ./color { Color }
-import ./pass { Bit, Depth, Pass, level_bits }
+import ./pass { Bit, Depth, Pass, level_bits, lit_per_round }
 import ./slot { Slot }
 import ./wheel { Ticks }
 
@@ -19,21 +19,24 @@ pub const top_bit = level_bits - 1
 // `slots` has a slot for each of the wheel's windows.
 pub data Draft { unit: Ticks, slots: List<Slot> }
 
-// `plain` has the passes of the plain schedule, and `turn_order` is the order in which turns are
+// `plain` has the passes of the plain schedule, and `round_order` is the order in which rounds are
 // offered to the low planes.
-pub type Planner { plain: [Pass], load_ticks: Ticks, turn_size: Size, turn_order: List<Int> }
+pub type Planner { plain: [Pass], load_ticks: Ticks, round_size: Size, round_order: List<Int> }
 
-pub fn Planner.new(plain: [Pass], load_ticks: Ticks, turn_size: Size) -> Planner {
+pub fn Planner.new(plain: [Pass], load_ticks: Ticks, round_size: Size) -> Planner {
   // Any run of this order is scattered through the frame, as in 0, 4, 2, 6, 1, 5, 3, 7. So a plane
-  // that takes several turns doesn't bunch in one part of it.
-  var turn_order = List.filled_by(plain.size / turn_size, turn => turn)
-  turn_order.sort_by_int(turn => u32(turn).reverse_bits())
-  Planner { plain, load_ticks, turn_size, turn_order }
+  // that takes several rounds doesn't bunch in one part of it.
+  var round_order = List.filled_by(plain.size / round_size, round => round)
+  round_order.sort_by_int(round => u32(round).reverse_bits())
+  Planner { plain, load_ticks, round_size, round_order }
 }
 
 // Returns a draft of `depth` planes, with as long a unit above `to_beat` as it can find.
 pub fn Planner.brightest(self, depth: Depth, to_beat: Ticks) -> Draft? {
-  var best = try @draft(depth, max(shortest_unit(@plain, @turn_order.size, depth), to_beat + 1))
+  // Every round gets as many ticks of the top plane as any needs, wherever the odd ones fall.
+  most_lit = lit_per_round(@plain, @round_size).max() else panic("a wheel has no rounds")
+  top_ticks = max(most_lit, min(depth, 2)) * @round_order.size
+  var best = try @draft(depth, max(top_ticks.ceil_div(1 << (depth - 1)), to_beat + 1))
   var high = @plain.sum(pass => pass.window.end - pass.window.start) / 3 / ((1 << depth) - 1)
   while best.unit < high {
     middle = (best.unit + high + 1) / 2
@@ -43,37 +46,30 @@ pub fn Planner.brightest(self, depth: Depth, to_beat: Ticks) -> Draft? {
   best
 }
 
-// Each turn needs a tick of the second plane, and one of the top plane for each lit window.
-pub fn shortest_unit(plain: [Pass], turns: Size, depth: Depth) -> Int {
-  var top_ticks = min(depth, 2) * turns
-  for color in Color.all {
-    top_ticks = max(top_ticks, plain.count(pass => pass.window.color == color and pass.unit > 0))
-  }
-
-  top_ticks.ceil_div(1 << (depth - 1))
-}
-
 fn Planner.draft(self, depth: Depth, unit: Ticks) -> Draft? {
   var slots = @plain.map(pass => Slot { window: pass.window })
-  turns = @turn_order.size
+  rounds = @round_order.size
   top_ticks = unit << (depth - 1)
-  for turn in 0..turns {
-    edit here = slots.chunk(turn, @turn_size)
+  for round in 0..rounds {
+    edit here = slots.chunk(round, @round_size)
+    plain = @plain.chunk(round, @round_size)
     for color in Color.all {
-      if not @share_top(edit here, color, even_share(top_ticks, turn, turns)) { return none }
+      if not @share_top(edit here, plain, color, even_share(top_ticks, round, rounds)) {
+        return none
+      }
     }
 
     if depth == 1 { continue }
-    ticks = even_share(top_ticks / 2, turn, turns)
+    ticks = even_share(top_ticks / 2, round, rounds)
     if @pour(edit here, top_bit - 1, ticks) < ticks { return none }
   }
 
-  // The shortest planes go first, so that each gets a turn whose spokes can hide its load.
+  // The shortest planes go first, so that each gets a round whose spokes can hide its load.
   var offered = 0
   for bit in level_bits - depth..top_bit - 1 {
     var left = top_ticks >> (top_bit - bit)
-    for _ in 0..turns {
-      left -= @pour(edit slots.chunk(@turn_order[offered % turns], @turn_size), bit, left)
+    for _ in 0..rounds {
+      left -= @pour(edit slots.chunk(@round_order[offered % rounds], @round_size), bit, left)
       offered += 1
       if left == 0 { break }
     }
@@ -84,27 +80,36 @@ fn Planner.draft(self, depth: Depth, unit: Ticks) -> Draft? {
   Draft { unit, slots }
 }
 
-// Any two runs of equally many turns get the same ticks, to within one.
-pub fn even_share(ticks: Int, turn: Int, turns: Int) -> Int {
-  ticks * (turn + 1) / turns - ticks * turn / turns
+// Any two runs of equally many rounds get the same ticks, to within one.
+pub fn even_share(ticks: Int, round: Int, rounds: Int) -> Int {
+  ticks * (round + 1) / rounds - ticks * round / rounds
 }
 
-// Gives a tick of the top plane to each of a turn's windows of this color that the plain schedule
-// lights, and divides the rest as that divides its light. Returns whether they had the room.
-fn Planner.share_top(self, edit turn: [Slot], color: Color, ticks: Int) -> Bool {
+// Gives a tick of the top plane to each of a round's windows of this color that the plain schedule
+// lights, and divides the rest as that divides its light. If it lights none, the roomiest takes it
+// all. Returns whether they had the room.
+fn Planner.share_top(self, edit round: [Slot], plain: [Pass], color: Color, ticks: Int) -> Bool {
   var left = ticks, weight_left = 0
-  for pass in @plain[..turn.size] {
+  for pass in plain {
     if pass.window.color == color and pass.unit > 0 {
       left -= 1
       weight_left += pass.unit
     }
   }
 
-  for i, pass in @plain[..turn.size] {
+  if weight_left == 0 {
+    rooms = round.map(slot => if slot.window.color == color { slot.room(@load_ticks) } else { 0 })
+    roomiest = rooms.find_max_by(room => room) else panic("a round has no windows")
+    if ticks > rooms[roomiest] { return false }
+    round[roomiest].ticks[top_bit] = ticks
+    return true
+  }
+
+  for i, pass in plain {
     if pass.window.color != color or pass.unit == 0 { continue }
     share = left * pass.unit / weight_left
-    if 1 + share > turn[i].room(@load_ticks) { return false }
-    turn[i].ticks[top_bit] = 1 + share
+    if 1 + share > round[i].room(@load_ticks) { return false }
+    round[i].ticks[top_bit] = 1 + share
     left -= share
     weight_left -= pass.unit
   }
@@ -112,21 +117,21 @@ fn Planner.share_top(self, edit turn: [Slot], color: Color, ticks: Int) -> Bool 
   true
 }
 
-// Adds as much of `wanted` as all three colors have room for in this turn, and returns how much.
+// Adds as much of `wanted` as all three colors have room for in this round, and returns how much.
 // Each color fills its roomiest windows first, which takes the fewest loads.
-fn Planner.pour(self, edit turn: [Slot], bit: Bit, wanted: Int) -> Int {
-  var rooms = List.filled_by(turn.size, i => (i, turn[i].room(@load_ticks)))
+fn Planner.pour(self, edit round: [Slot], bit: Bit, wanted: Int) -> Int {
+  var rooms = List.filled_by(round.size, i => (i, round[i].room(@load_ticks)))
   rooms.sort_by(((_, room)) => -room)
 
   var color_room = [0; 3]
-  for (i, room) in rooms { color_room[Int(turn[i].window.color)] += room }
+  for (i, room) in rooms { color_room[Int(round[i].window.color)] += room }
   ticks = min(min(wanted, color_room[0]), min(color_room[1], color_room[2]))
 
   var left = [ticks; 3]
   for (i, room) in rooms {
-    edit color_left = left[Int(turn[i].window.color)]
-    turn[i].ticks[bit] = min(color_left, room)
-    color_left -= turn[i].ticks[bit]
+    edit color_left = left[Int(round[i].window.color)]
+    round[i].ticks[bit] = min(color_left, room)
+    color_left -= round[i].ticks[bit]
   }
 
   ticks

@@ -3,7 +3,7 @@ import ./wheel { Segment, Wheel }
 
 fn brightest(wheel: Wheel, load_ticks: Ticks, depth: Depth) -> Draft? {
   plain = Schedule.new(wheel, load_ticks)
-  Planner.new(plain.passes, load_ticks, wheel.turn_size()).brightest(depth, 0)
+  Planner.new(plain.passes, load_ticks, wheel.round_size()).brightest(depth, 0)
 }
 
 // Each window's ticks for one plane of one color.

@@ -4,7 +4,7 @@ part of schedule
 
 type TurnSize = Size where it >= 1
 
-// Lets the low planes sit out some of the wheel's turns, which saves their loads. It keeps as many
+// Lets the low planes sit out some of the wheel's rounds, which saves their loads. It keeps as many
 // planes as it can find a way to, and then makes them as bright as it can find a way to. Where that
 // gains nothing, it's the plain schedule.
 pub fn Schedule.staggered(take wheel: Wheel, load_ticks: Ticks) -> Schedule fails NoTime {
@@ -40,14 +40,15 @@ pub fn Schedule.staggered(take wheel: Wheel, load_ticks: Ticks) -> Schedule fail
     }
   }
 
-  turn_size = wheel.turn_size()
+  (turn_size, round_size) = (wheel.turn_size(), wheel.round_size())
   plain = Schedule.new(wheel, load_ticks)
-  planner = Planner.new(plain.passes, load_ticks, turn_size)
+  planner = Planner.new(plain.passes, load_ticks, round_size)
   for depth in reverse plain.depth..level_bits + 1 {
     to_beat = if depth == plain.depth { plain.unit } else { 0 }
     Draft { unit, slots } = planner.brightest(depth, to_beat) else continue
     passes = slots.map(slot => slot.lay_out(load_ticks))
-    if unit <= to_beat or not keeps_rules(passes, plain.passes, turn_size, depth, unit) {
+    if unit <= to_beat
+        or not keeps_rules(passes, plain.passes, turn_size, round_size, depth, unit) {
       panic("the search broke a rule of staggered schedules")
     }
 
@@ -65,6 +66,7 @@ fn keeps_rules(
   passes: [Pass],
   plain: [Pass],
   turn_size: TurnSize,
+  round_size: TurnSize,
   depth: Depth,
   unit: Ticks,
 ) -> Bool {
@@ -83,6 +85,8 @@ fn keeps_rules(
     }
   }
 
+  claim if result { are_fair(passes, round_size, depth, unit) }
+
   if passes.size != plain.size { return false }
   for i, pass in passes {
     if pass.window != plain[i].window or (plain[i].unit > 0 and pass.unit == 0) { return false }
@@ -92,6 +96,7 @@ fn keeps_rules(
     place = bit - (level_bits - depth)
     ticks = if place < 0 { 0 } else { unit << place }
     if not check_plane(passes, turn_size, bit, ticks) { return false }
+    if not check_rounds(passes, round_size, bit, ticks) { return false }
   }
 
   true
@@ -124,6 +129,42 @@ fn check_plane(passes: [Pass], turn_size: TurnSize, bit: Bit, ticks: Int) -> Boo
   shown == [ticks; 3] and not (is_top and 0 < ticks * turn_size < passes.size)
 }
 
+// Returns whether each round gives the plane the same ticks in all three colors, and if it's one of
+// the top two, its share of `ticks`.
+fn check_rounds(passes: [Pass], round_size: TurnSize, bit: Bit, ticks: Int) -> Bool {
+  claim if result {
+    every start in 0..passes.size - round_size + 1 {
+      start % round_size != 0 or is_fair(passes[start..start + round_size], bit, ticks, passes.size)
+    }
+  }
+
+  for round in 0..passes.size / round_size {
+    shown = ticks_by_color(passes.chunk(round, round_size), bit)
+    if shown != [shown[0]; 3] { return false }
+
+    average = ticks * round_size / passes.size
+    if bit >= level_bits - 2 and ticks != 0 and not (1 <= average <= shown[0] <= average + 1) {
+      return false
+    }
+  }
+
+  true
+}
+
+fn ticks_by_color(passes: [Pass], bit: Bit) -> [Int; 3] {
+  claim every color: Color { result[Int(color)] == plane_ticks(passes, color, bit) }
+
+  var shown = [0; 3]
+  for i, pass in passes {
+    invariant every color: Color { shown[Int(color)] == plane_ticks(passes[..i], color, bit) }
+
+    lit = pass.flashes.sum(flash => if flash.bit == bit { Int(flash.ticks) } else { 0 })
+    shown[Int(pass.window.color)] += lit
+  }
+
+  shown
+}
+
 // Whether every segment that has a flash in `plain` has one in `passes`.
 spec fn lights_all_of(passes: [Pass], plain: [Pass]) -> Bool {
   passes.size == plain.size
@@ -133,9 +174,13 @@ spec fn lights_all_of(passes: [Pass], plain: [Pass]) -> Bool {
 // Whether each turn of `size` segments gives each plane the same ticks in all three colors. Those
 // of the top two planes that are kept are in every turn, for their average or a tick more.
 pub spec fn Schedule.has_fair_turns(self, size: Int) -> Bool {
-  size >= 1 and every start in 0..@passes.size - size + 1 {
+  are_fair(@passes, size, @depth, @unit)
+}
+
+spec fn are_fair(passes: [Pass], size: Int, depth: Depth, unit: Int) -> Bool {
+  size >= 1 and every start in 0..passes.size - size + 1 {
     start % size != 0 or every bit: Bit {
-      is_fair(@passes[start..start + size], bit, @unit * weight(@depth, bit), @passes.size)
+      is_fair(passes[start..start + size], bit, unit * weight(depth, bit), passes.size)
     }
   }
 }

@@ -175,8 +175,22 @@ spec fn segment_of(window: Window) -> Segment {
   }
 }
 
-// Whether a round has `size` segments. That's the shortest repeat of the order of colors, whatever
-// the segments' lengths.
+// Returns how many windows are in a round. That's the shortest repeat of the order of colors,
+// whatever the segments' lengths, so a turn is a whole number of rounds.
+internal fn Wheel.round_size(self) -> Size {
+  claim @has_rounds_of(result)
+
+  count = @windows.size
+  for size in 1..count {
+    if count % size == 0
+        and (every i in size..count { @windows[i].color == @windows[i - size].color }) {
+      return size
+    }
+  }
+
+  count
+}
+
 pub spec fn Wheel.has_rounds_of(self, size: Int) -> Bool {
   @colors_repeat_after(size) and every less in 1..size { not @colors_repeat_after(less) }
 }

@@ -46,6 +46,15 @@ test "a turn ends where the segments begin to repeat" {
   }
 }
 
+test "a round ends where the colors begin to repeat, whatever the lengths" {
+  rgb = Color.all.map(color => Segment { color, ticks: 4, spoke_ticks: 1 })
+  empty_blue = Segment { color: :blue, ticks: 0, spoke_ticks: 2 }
+  turns = each(1, 2, 6)
+  expect Wheel.new(rgb + rgb[..2] + [empty_blue], turns).round_size() == 3
+  expect Wheel.new(rgb + rgb[..1], turns).round_size() == 4
+  expect Wheel.new(rgb + rgb.reversed(), turns).round_size() == 6
+}
+
 test "a wheel has to turn, and to have every color" {
   expect Wheel.rgb(3, 1, turns: each(0, -1)) fails :no_turns
   expect Wheel.new([]) fails :missing_color(:red)

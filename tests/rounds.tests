@@ -1,7 +1,7 @@
 // A round is the shortest repeat of a wheel's order of colors, whatever its lengths.
 
-import colorwheel { Color, Eye, Frame, Picture, Scene, Schedule, Sprite, Velocity, Wheel }
-import ./staggered { expect_gray_turns, segments_of }
+import colorwheel { Color, DimError, Eye, Frame, Picture, Scene, Schedule, Sprite, Velocity, Wheel }
+import ./staggered { expect_gray_turns, round_size, segments_of, ticks_of }
 import ./staggered_views { center_of, gray }
 
 // Red, green, blue, red, green and blue, all of `ticks` but for the second green.
@@ -33,4 +33,50 @@ test "a fast wheel that's a tick from exact is staggered as well as the exact on
   schedule = Schedule.staggered(measured_wheel(8325, each(8325, 8326), 925, 3), 2000)
   expect (schedule.depth, schedule.unit) == (8, 152)
   expect_gray_turns(schedule, 3)
+}
+
+// Each round's ticks of one plane.
+fn round_ticks(schedule: Schedule, bit: Int) -> List<Int> {
+  schedule.passes.chunks(round_size(schedule.wheel)).map(round => ticks_of(round, :red, bit))
+}
+
+test "a segment that the plain schedule leaves dark is lit, to keep its round gray" {
+  wheel = measured_wheel(4000, 3000, 0, 1)
+  (plain, staggered) = (Schedule.new(wheel, 1001), Schedule.staggered(wheel, 1001))
+  expect (plain.depth, plain.passes[4].unit, staggered.depth) == (3, 0, 3)
+  expect staggered.unit > plain.unit
+  expect_gray_turns(staggered, 3)
+}
+
+test "a round that has no time for a color leaves the schedule plain" {
+  wheel = measured_wheel(8325, 0, 925, 3)
+  expect Schedule.staggered(wheel, 2000) == Schedule.new(wheel, 2000)
+}
+
+test "slight dimming puts no odd tick in a round that lacked it" {
+  var segments = segments_of(Color.all.repeat(6), 50, 5)
+  segments[0].spoke_ticks += 1
+  schedule = Schedule.staggered(Wheel.new(segments), 20)
+  expect (schedule.depth, schedule.unit) == (2, 99)
+  expect round_ticks(schedule, 6) == [16, 17, 16, 17, 16, 17]
+  expect round_ticks(schedule.dimmed(99), 6) == [16, 17, 16, 16, 16, 17]
+}
+
+// Every other round has three greens to light, and the rest have two.
+fn dimmest_but_one(turns: Int) -> Schedule {
+  round = segments_of([:red, :blue], 120, 50) + segments_of([:green, :green, :green], 70, 50)
+  var segments = round.repeat(2)
+  segments[9].ticks = 0
+  var schedule = Schedule.staggered(Wheel.new(segments, turns), 50)
+  while schedule.unit > 2 { schedule = schedule.dimmed(99) }
+  schedule
+}
+
+test "the odd ticks of the top plane go to the rounds that have the most to light" {
+  dimmest = dimmest_but_one(25).dimmed(50)
+  expect (dimmest.depth, dimmest.unit) == (8, 1)
+  expect round_ticks(dimmest, 7).chunks(2).all(turn => turn[0] == 3 and 2 <= turn[1] <= 3)
+
+  // This would take 130 ticks of the top plane, which has 128.
+  expect dimmest_but_one(26).dimmed(50) fails DimError.too_low(50)
 }
