@@ -1,0 +1,28 @@
+// A fade dims a schedule again and again.
+
+import colorwheel { Color, Schedule, Wheel }
+import ./staggered { segments_of, ticks_of }
+
+fn faded(schedule: Schedule, steps: Int) -> Schedule {
+  var fade = schedule
+  for _ in 0..steps { fade = fade.dimmed(99) }
+  fade
+}
+
+test "a fade leaves the top plane shared between a color's segments" {
+  wheel = Wheel.new(segments_of([:red, :green, :blue, :green], 1875, 208), turns: 2)
+  original = Schedule.staggered(wheel, 1000)
+  fade = faded(original, 196)
+  expect (original.depth, original.unit, fade.unit) == (2, 1083, 108)
+
+  greens = fade.passes.filter(pass => pass.window.color == Color.green)
+  expect greens.map(pass => ticks_of([pass], :green, 7)) == [53, 55, 53, 55]
+  expect fade.passes == original.dimmed(10).passes
+}
+
+test "a fade leaves the low planes in their turns" {
+  original = Schedule.staggered(Wheel.rgb(8325, 925, turns: 6), 1295)
+  fade = faded(original, 127)
+  expect (original.depth, original.unit, fade.unit) == (8, 193, 19)
+  expect fade.passes == original.dimmed(10).passes
+}
