@@ -291,6 +291,19 @@ proof fn seen_in_turn(
   }
 }
 
+// Any two ways of dimming a staggered schedule that reach the same unit give the same flashes.
+pub fn fades_agree(original: Schedule, first: [Int], second: [Int]) -> (Schedule, Schedule) {
+  require original.is_staggered
+  claim if succeeds {
+    result.0.unit != result.1.unit or result.0.passes == result.1.passes
+  }
+
+  var one = original, other = original
+  for percent in first { one = one.dimmed(percent) }
+  for percent in second { other = other.dimmed(percent) }
+  (one, other)
+}
+
 // Staggering is refused exactly when the plain schedule is, and names the same color.
 pub fn refusals_are_the_same(wheel: Wheel, load_ticks: Ticks) -> (Color?, Color?) {
   claim result.0 == result.1

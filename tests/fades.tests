@@ -1,7 +1,8 @@
 // A fade dims a schedule again and again.
 
 import colorwheel { Color, Schedule, Wheel }
-import ./staggered { segments_of, ticks_of }
+import random
+import ./staggered { odd_segments, segments_of, ticks_of, uneven_rounds }
 
 fn faded(schedule: Schedule, steps: Int) -> Schedule {
   var fade = schedule
@@ -25,4 +26,28 @@ test "a fade leaves the low planes in their turns" {
   fade = faded(original, 127)
   expect (original.depth, original.unit, fade.unit) == (8, 193, 19)
   expect fade.passes == original.dimmed(10).passes
+}
+
+test "a staggered schedule has the same flashes at a unit, by whatever way it came" (seed: u32) {
+  var rng = random.new(seed)
+  longest = 2 << rng.below(12)
+  segments = if each(false, true) {
+    uneven_rounds(edit rng, longest)
+  } else {
+    odd_segments(edit rng, longest)
+  }
+
+  wheel = Wheel.new(segments, turns: 1 + rng.below(4))
+  original = Schedule.staggered(wheel, rng.below(longest) >> rng.below(4)) catch _ { return }
+  if not original.is_staggered { return }
+
+  // Fades meet often, since each goes on until it's refused.
+  var seen = Map<Int, Schedule>()
+  for steepest in [10, 30, 90] {
+    var fade = original
+    loop {
+      fade = fade.dimmed(99 - rng.below(steepest)) catch _ { break }
+      expect seen.get_or_insert(fade.unit, fade) == fade
+    }
+  }
 }
