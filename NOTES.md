@@ -20,6 +20,7 @@ A *round* is the shortest repeat of a wheel's order of colors, whatever its leng
 12. On a staggered schedule, the top two planes (or the only one) are in every round, each for the same time to within a tick, and likewise in every turn. No segment that the undimmed plain schedule lights goes dark.
 13. A dimmed schedule never gives more light than was asked for, and gives as much as the other rules allow.
 14. Dimming never costs a plane.
+15. A dimmed staggered schedule's flashes depend only on the original and the unit that was reached.
 
 ## Other rules
 - A plane can load while the one before it is showing, or during a spoke. A segment's first flash starts with the segment. Its last flash leaves time for a load by the end of its spoke, even if the next segment stays dark.
@@ -31,7 +32,7 @@ A *round* is the shortest repeat of a wheel's order of colors, whatever its leng
 - A dimmed staggered schedule's unit is rounded down to a tick. A percent is too low unless each round can have a tick of the second plane, and one of the top plane for each segment that the undimmed plain schedule lights, with no round more than a tick behind another.
 - Where staggering gained nothing, the schedule is the plain one, and is dimmed as that is.
 - A flash that's dimmed to under a tick may go, and its plane is then shown only in other segments.
-- Dimming gives no segment more of a plane than it had, except to keep the light even. A staggered schedule's turns trade places if its top two planes' odd ticks would otherwise fall in a turn that lacked them. Rounds that differ in length don't trade places, and the odd ticks go to those that had them. A plain one that's dimmed again may add a tick a level to a segment, if its color would otherwise fall a whole tick a level behind its share.
+- Dimming gives no segment more of a plane than it had, except to keep the light even. A staggered schedule is held to its original in this, so a later step of a fade may lengthen or move a flash. Its turns trade places if its top two planes' odd ticks would otherwise fall in a turn that lacked them. Rounds that differ in length don't trade places, and the odd ticks go to those that had them. A plain one that's dimmed again may add a tick a level to a segment, if its color would otherwise fall a whole tick a level behind its share.
 - Segments are only red, green and blue. No color is brighter for having more of the wheel, and its spare time is dark.
 - Turns and pixels have no limit but memory.
 - A wheel turns a whole number of times in a frame, and gives some time to each color. A frame lasts at most 2^32 - 1 ticks, since light is counted in 32 bits.

@@ -6,7 +6,7 @@ import ./console/frame { Frame, SpriteMotion, only_one_flash_shows, shown_tick }
 import ./console/pass { Bit, Depth, Flash, Pass, follows, has_digit, has_time, ticks_of }
 import ./console/picture { Picture }
 import ./console/scene { Scene }
-import ./console/schedule { Schedule, plain_turns_are_fair, plane_ticks, weight }
+import ./console/schedule { DimError, Schedule, plain_turns_are_fair, plane_ticks, weight }
 import ./console/wheel { Segment, Ticks, Wheel }
 
 // A mirror that's watched tick by tick is lit, under each color's filter, for one unit for each
@@ -298,10 +298,22 @@ pub fn fades_agree(original: Schedule, first: [Int], second: [Int]) -> (Schedule
     result.0.unit != result.1.unit or result.0.passes == result.1.passes
   }
 
-  var one = original, other = original
-  for percent in first { one = one.dimmed(percent) }
-  for percent in second { other = other.dimmed(percent) }
-  (one, other)
+  (faded(original, first), faded(original, second))
+}
+
+// Dims by each percent in turn.
+fn faded(original: Schedule, percents: [Int]) -> Schedule fails DimError {
+  claim if succeeds { result.has_source_of(original) }
+
+  var fade = original
+  for percent in percents {
+    invariant fade.has_source_of(original)
+
+    dimmer = fade.dimmed(percent)
+    fade = dimmer
+  }
+
+  fade
 }
 
 // Staggering is refused exactly when the plain schedule is, and names the same color.

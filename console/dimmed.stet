@@ -22,7 +22,7 @@ pub fn Schedule.dimmed(self, percent: Int) -> Schedule fails DimError {
   claim succeeds == (percent == 100 or (is_in_range and @can_dim_to(@unit * percent / 100)))
   claim if fails :out_of_range(given) { given == percent and not is_in_range }
   claim if fails :too_low(given) { given == percent and is_in_range }
-  claim if succeeds { result.has_planes_of(self) }
+  claim if succeeds { result.has_source_of(self) }
   claim if succeeds {
     if percent == 100 { identical(result, self) } else { result.is_prompt_and_even() }
   }
@@ -51,7 +51,7 @@ fn Schedule.dim_plain(self, longest: Ticks) -> Schedule? {
   claim (result is not none) == @can_dim_to(longest)
   claim if result is some(dimmer) {
     longest - @turns() < dimmer.unit <= longest
-      and dimmer.has_planes_of(self)
+      and dimmer.has_source_of(self)
       and dimmer.is_prompt_and_even()
   }
 
@@ -87,7 +87,7 @@ fn Schedule.dim_staggered(self, unit: Ticks) -> Schedule? {
   proved require @is_staggered
   claim (result is not none) == @can_dim_to(unit)
   claim if result is some(dimmer) {
-    dimmer.unit == unit and dimmer.has_planes_of(self) and dimmer.is_prompt_and_even()
+    dimmer.unit == unit and dimmer.has_source_of(self) and dimmer.is_prompt_and_even()
   }
 
   (turn_size, round_size) = (@wheel.turn_size(), @wheel.round_size())
@@ -96,7 +96,8 @@ fn Schedule.dim_staggered(self, unit: Ticks) -> Schedule? {
     return none
   }
 
-  passes = shorten(@passes, @wheel, @depth, @unit, unit).map(slot => slot.lay_out(@load_ticks))
+  original = @original else panic("a staggered schedule has no draft")
+  passes = passes_at(original.value, @wheel, @load_ticks, @depth, unit)
   if not keeps_rules(passes, plain, turn_size, round_size, @depth, unit) {
     panic("dimming broke a rule of staggered schedules")
   }
@@ -139,11 +140,13 @@ spec fn can_light(lit: [Int], depth: Depth, top_ticks: Int) -> Bool {
     and every other in lit { top_ticks >= lit.sum(count => max(count, other - 1)) }
 }
 
-spec fn Schedule.has_planes_of(self, other: Schedule) -> Bool {
+// Whether the two have all that dimming leaves alone in common.
+pub spec fn Schedule.has_source_of(self, other: Schedule) -> Bool {
   identical(@wheel, other.wheel)
     and @load_ticks == other.load_ticks
     and @depth == other.depth
     and @is_staggered == other.is_staggered
+    and identical(@original, other.original)
 }
 
 // What `Schedule.new` or `Schedule.staggered` claims about where the light goes.

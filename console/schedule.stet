@@ -30,6 +30,10 @@ pub type Schedule {
   pub readonly unit: Ticks,
   pub readonly passes: List<Pass>,
   pub readonly is_staggered: Bool,
+
+  // What the search found for a staggered schedule, at full light. Every dimming starts from this,
+  // so that rounding doesn't add up over a fade.
+  original: Frozen<Draft>?,
 }
   claim @unit >= 1
   claim @passes.size == @wheel.windows.size
@@ -37,11 +41,17 @@ pub type Schedule {
   claim every pass in @passes { is_on_time(pass, @load_ticks) and is_well_formed(pass) }
   claim has_binary_weights(@passes, @depth, @unit)
   claim @is_staggered or @is_plain()
+  claim @is_staggered == (@original is not none)
+  claim if @original is some(draft) {
+    @passes == passes_at(draft.value, @wheel, @load_ticks, @depth, @unit)
+  }
 
   // Gray stays gray in each round of a staggered schedule, however it was made.
   claim not @is_staggered or every size in 1..@passes.size + 1 {
     if @wheel.has_rounds_of(size) { @has_fair_turns(size) }
   }
+
+Schedule is Equal
 
 // Makes the plain schedule, in which a window shows all the planes or none. It keeps as many as
 // every color has time for, and then makes them as bright as it can.
@@ -114,7 +124,15 @@ pub fn Schedule.new(take wheel: Wheel, load_ticks: Ticks) -> Schedule fails NoTi
         turns_are_equal(passes, rooms, size, unit, total_room(rooms[..size], color))
       }
 
-      return Schedule { wheel, load_ticks, depth, unit, passes, is_staggered: false }
+      return Schedule {
+        wheel,
+        load_ticks,
+        depth,
+        unit,
+        passes,
+        is_staggered: false,
+        original: none,
+      }
     }
 
     if depth == 1 { fail NoTime { color } }

@@ -4,29 +4,21 @@
 // Nothing here is proved, since `Schedule.dimmed` checks the result.
 
 import ./color { Color }
-import ./pass { Bit, Depth, Pass, level_bits }
+import ./pass { Bit, Depth, level_bits }
 import ./slot { Slot, red_ticks }
-import ./stagger { even_share, top_bit }
+import ./stagger { Draft, even_share, top_bit }
 import ./wheel { Ticks, Wheel }
 
-// `passes` have `old_unit`. The new one is at most that, and is one that `Schedule.dimmed` allows.
-pub fn shorten(
-  passes: [Pass],
-  wheel: Wheel,
-  depth: Depth,
-  old_unit: Ticks,
-  unit: Ticks,
-) -> List<Slot> {
+// `unit` is at most the draft's, and is one that `Schedule.dimmed` allows.
+pub fn shorten(draft: Draft, wheel: Wheel, depth: Depth, unit: Ticks) -> List<Slot> {
   (turn_size, round_size) = (wheel.turn_size(), wheel.round_size())
-  (turns, rounds) = (passes.size / turn_size, passes.size / round_size)
-  sources = match_turns(top_two_ticks(depth, old_unit, turns), top_two_ticks(depth, unit, turns))
-  var slots = passes.map(pass => Slot { window: pass.window }), carry = [0; level_bits]
+  (turns, rounds) = (draft.slots.size / turn_size, draft.slots.size / round_size)
+  sources = match_turns(top_two_ticks(depth, draft.unit, turns), top_two_ticks(depth, unit, turns))
+  var slots = wheel.windows.map(window => Slot { window }), carry = [0; level_bits]
   var shares = List.filled(rounds / turns, 0)
   for turn, source in sources {
     edit here = slots.chunk(turn, turn_size)
-    for i, pass in passes.chunk(source, turn_size) {
-      for flash in pass.flashes { here[i].ticks[flash.bit] = flash.ticks }
-    }
+    for i, slot in draft.slots.chunk(source, turn_size) { here[i].ticks = slot.ticks }
 
     for place in 0..depth {
       bit = level_bits - depth + place
@@ -36,8 +28,8 @@ pub fn shorten(
         } else {
           // What a low plane loses in rounding down is carried to the next round that shows it.
           due = unit * red_ticks(here.chunk(round, round_size), bit) + carry[bit]
-          carry[bit] = due % old_unit
-          share = due / old_unit
+          carry[bit] = due % draft.unit
+          share = due / draft.unit
         }
       }
 

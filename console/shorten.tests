@@ -3,7 +3,12 @@ import ./wheel { Segment, Wheel }
 
 // Each window's ticks for one plane of one color, once the schedule has this unit.
 fn ticks_at(schedule: Schedule, unit: Ticks, color: Color, bit: Bit) -> List<Int> {
-  shorten(schedule.passes, schedule.wheel, schedule.depth, schedule.unit, unit)
+  var slots = schedule.passes.map(pass => Slot { window: pass.window })
+  for i, pass in schedule.passes {
+    for flash in pass.flashes { slots[i].ticks[flash.bit] = flash.ticks }
+  }
+
+  shorten(Draft { unit: schedule.unit, slots }, schedule.wheel, schedule.depth, unit)
     .filter(slot => slot.window.color == color)
     .map(slot => Int(slot.ticks[bit]))
 }

@@ -45,14 +45,24 @@ pub fn Schedule.staggered(take wheel: Wheel, load_ticks: Ticks) -> Schedule fail
   planner = Planner.new(plain.passes, load_ticks, round_size)
   for depth in reverse plain.depth..level_bits + 1 {
     to_beat = if depth == plain.depth { plain.unit } else { 0 }
-    Draft { unit, slots } = planner.brightest(depth, to_beat) else continue
-    passes = slots.map(slot => slot.lay_out(load_ticks))
+    draft = planner.brightest(depth, to_beat) else continue
+    unit = draft.unit
+    passes = passes_at(draft, plain.wheel, load_ticks, depth, unit)
     if unit <= to_beat
         or not keeps_rules(passes, plain.passes, turn_size, round_size, depth, unit) {
       panic("the search broke a rule of staggered schedules")
     }
 
-    staggered = Schedule { wheel: plain.wheel, load_ticks, depth, unit, passes, is_staggered: true }
+    staggered = Schedule {
+      wheel: plain.wheel,
+      load_ticks,
+      depth,
+      unit,
+      passes,
+      is_staggered: true,
+      original: Frozen.of(draft),
+    }
+
     proof all_turns_are_fair(staggered, turn_size)
     return staggered
   }
@@ -60,6 +70,22 @@ pub fn Schedule.staggered(take wheel: Wheel, load_ticks: Ticks) -> Schedule fail
   proof plain_turns_keep_pace(plain, turn_size)
   proof all_turns_are_fair(plain, turn_size)
   plain
+}
+
+// Returns a draft's flashes at its own unit, or at a shorter one.
+fn passes_at(
+  draft: Draft,
+  wheel: Wheel,
+  load_ticks: Ticks,
+  depth: Depth,
+  unit: Ticks,
+) -> List<Pass> {
+  claim every pass in result {
+    is_on_time(pass, load_ticks) and is_prompt(pass, load_ticks) and is_well_formed(pass)
+  }
+
+  if unit == draft.unit { return draft.slots.map(slot => slot.lay_out(load_ticks)) }
+  shorten(draft, wheel, depth, unit).map(slot => slot.lay_out(load_ticks))
 }
 
 fn keeps_rules(

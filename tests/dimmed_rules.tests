@@ -79,11 +79,12 @@ fn dim_and_check(given: Schedule, percent: Int) -> Schedule {
     for i, pass in plain.passes { expect pass.unit == 0 or dim.passes[i].unit > 0 }
 
     // Turns may trade places only if the second plane loses less than a tick in each round.
-    if (given.unit - unit) << (dim.depth - 2) >= dim.passes.size / round_size(given.wheel) {
-      expect is_shortened(dim.passes, given.passes)
+    original = Schedule.staggered(given.wheel, given.load_ticks)
+    if (original.unit - unit) << (dim.depth - 2) >= dim.passes.size / round_size(given.wheel) {
+      expect is_shortened(dim.passes, original.passes)
     } else {
       for turn in dim.passes.chunks(size) {
-        expect given.passes.chunks(size).any(source => is_shortened(turn, source))
+        expect original.passes.chunks(size).any(source => is_shortened(turn, source))
       }
     }
   } else {
