@@ -1,4 +1,4 @@
-import colorwheel { Color, DimError, Pass, Schedule, Segment, Wheel }
+import colorwheel { Color, DimError, Pass, Schedule, Segment, Wheel, Window }
 import random
 import ./staggered {
   expect_gray_turns, expect_prompt_flashes, odd_segments, round_size, segments_of, ticks_of,
@@ -58,6 +58,36 @@ fn is_shortened(after: [Pass], before: [Pass]) -> Bool {
   }
 }
 
+// The longest unit at which a window has time for a plain pass.
+fn room_of(window: Window, load_ticks: Int, depth: Int) -> Int {
+  var unit = 0
+  for step in reverse 0..32 {
+    longer = unit + (1 << step)
+    last_start =
+      window.start + List.filled_by(depth - 1, i => max(longer << (i + 1), load_ticks)).sum()
+    if last_start + longer <= window.end and last_start + load_ticks <= window.spoke_end {
+      unit = longer
+    }
+  }
+
+  unit
+}
+
+// Of the ways to share a turn's light between a color's two segments that lengthen neither, the
+// right one is the nearest to their exact shares. In a tie, it's the one that gives the first more.
+fn expect_nearest_shares(dim: Schedule, given: Schedule, size: Int) {
+  for color in Color.all {
+    [first, second] = given.passes[..size].filter(pass => pass.window.color == color) else continue
+    shares = dim.passes[..size].filter(pass => pass.window.color == color).map(pass => pass.unit)
+    expect shares[0] <= first.unit and shares[1] <= second.unit
+
+    rooms = [first, second].map(pass => room_of(pass.window, given.load_ticks, given.depth))
+    excess = shares[0] * rooms.sum() - shares.sum() * rooms[0]
+    if shares[0] < first.unit { expect (excess + rooms.sum()).abs() > excess.abs() }
+    if shares[1] < second.unit { expect (excess - rooms.sum()).abs() >= excess.abs() }
+  }
+}
+
 // Tries every rule of dimming. Returns the dimmed schedule, or the given one if it's refused.
 fn dim_and_check(given: Schedule, percent: Int) -> Schedule {
   plain = Schedule.new(given.wheel, given.load_ticks)
@@ -93,6 +123,7 @@ fn dim_and_check(given: Schedule, percent: Int) -> Schedule {
     expect dim.passes.all(pass => pass.flashes.is_empty() or pass.flashes.size == dim.depth)
     expect given != plain or is_shortened(dim.passes, given.passes)
     for i, pass in given.passes { expect units[i] <= pass.unit + 1 }
+    if percent < 100 { expect_nearest_shares(dim, given, size) }
   }
 
   dim
@@ -129,6 +160,16 @@ test "wheels whose rounds differ keep every rule, however often they're dimmed" 
       }
     }
   }
+}
+
+test "plain wheels with two segments of each color keep every rule, all through a fade" (
+  seed: u32,
+) {
+  var rng = random.new(seed), colors = Color.all.repeat(2)
+  rng.shuffle(edit colors)
+  segments = colors.map(color => Segment { color, ticks: 1 + rng.below(6000), spoke_ticks: 350 })
+  var dim = Schedule.new(Wheel.new(segments, turns: 1 + rng.below(3)), rng.below(100))
+  for _ in 0..12 { dim = dim_and_check(dim, 99 - rng.below(40)) }
 }
 
 test "small wheels keep every rule, at every percent" {
