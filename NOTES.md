@@ -1,7 +1,7 @@
 # Notes
 
 ## Open questions
-- Should a dimmed plain schedule get nearer to its percent, by letting its turns differ? The ticket asks for "as near below as can be" and doesn't name rule 9, so that rule is kept. Six turns with a unit of 96 get a unit of 6 at 10 percent, and not 9, and are refused below 7 percent.
+None.
 
 ## Rules that must always hold
 A *round* is the shortest repeat of a wheel's order of colors, whatever its lengths.
@@ -14,7 +14,7 @@ A *round* is the shortest repeat of a wheel's order of colors, whatever its leng
 6. An eye gets each tick of light once, at the place where it was looking during that tick.
 7. On a plain schedule that isn't dimmed, the planes that are kept are as bright as there's time for.
 8. A wheel has exactly the segments and turns that were asked for.
-9. On a plain schedule, each color's light is spread through the frame as its segments are, so every turn gives the same light.
+9. On a plain schedule, each color's light is spread through the frame as its segments are, so every turn gives the same light, dimmed or not.
 10. Gray stays gray: in each turn of the wheel, a still gray pixel is lit equally long in all three colors. Where staggering gains anything, that's so in every round, dimmed or not.
 11. Staggering never costs a plane, nor any light unless it gains a plane. It's refused exactly when the plain schedule is, for the same reason.
 12. On a staggered schedule, the top two planes (or the only one) are in every round, each for the same time to within a tick, and likewise in every turn. No segment that the undimmed plain schedule lights goes dark.
@@ -29,10 +29,11 @@ A *round* is the shortest repeat of a wheel's order of colors, whatever its leng
 - On a staggered schedule, a segment shows any of the kept planes, each at most once and for at least a tick. In every round, each plane gets the same ticks in red, green and blue.
 - A staggered segment's flashes go from longest to shortest. A color's segments share a round's top plane as they share the plain schedule's light in that round, and if it has none there, the one with the most room takes it all. Each other plane goes to those with the most room. A low plane that takes several rounds is scattered through the frame.
 - A dimmed plain schedule's unit is rounded down to a multiple of the turns, and a percent is too low if that leaves nothing. A wheel whose segments repeat within a turn is dimmed as the shorter wheel turning more often, but only if their lengths repeat too.
+- Where a color has two segments in a turn, dimming a plain schedule rounds each one's exact share to the nearest tick, and a tie goes to the first. If that would lengthen a segment's flashes, the odd tick goes to the other. With three or more, even if some are dark, each share is rounded toward what its segment had.
 - A dimmed staggered schedule's unit is rounded down to a tick. A percent is too low unless each round can have a tick of the second plane, and one of the top plane for each segment that the undimmed plain schedule lights, with no round more than a tick behind another.
 - Where staggering gained nothing, the schedule is the plain one, and is dimmed as that is.
 - A flash that's dimmed to under a tick may go, and its plane is then shown only in other segments.
-- Dimming gives no segment more of a plane than it had, except to keep the light even. A staggered schedule is held to its original in this, so a later step of a fade may lengthen or move a flash. Its turns trade places if its top two planes' odd ticks would otherwise fall in a turn that lacked them. Rounds that differ in length don't trade places, and the odd ticks go to those that had them. A plain one that's dimmed again may add a tick a level to a segment, if its color would otherwise fall a whole tick a level behind its share.
+- Dimming gives no segment more of a plane than it had, except to keep the light even. A staggered schedule is held to its original in this, so a later step of a fade may lengthen or move a flash. Its turns trade places if its top two planes' odd ticks would otherwise fall in a turn that lacked them. Rounds that differ in length don't trade places, and the odd ticks go to those that had them. A plain one that's dimmed again may add a tick a level to one of a color's three or more segments, if the color would otherwise fall a whole tick a level behind its share.
 - Segments are only red, green and blue. No color is brighter for having more of the wheel, and its spare time is dark.
 - Turns and pixels have no limit but memory.
 - A wheel turns a whole number of times in a frame, and gives some time to each color. A frame lasts at most 2^32 - 1 ticks, since light is counted in 32 bits.

@@ -71,7 +71,8 @@ fn Schedule.dim_plain(self, longest: Ticks) -> Schedule? {
     }
   }
 
-  passes = share_out(rooms, @load_ticks, @depth, unit, before: @passes)
+  aims = aim_shares(@passes, rooms, turn_size, longest / turns)
+  passes = share_out(rooms, @load_ticks, @depth, unit, aims)
   proof plain_passes_have_weights(passes, @depth)
   proof rooms_repeat(@wheel, rooms, @load_ticks, @depth, turn_size)
   proof turns_are_equal(passes, rooms, turn_size, unit, longest / turns)
@@ -81,6 +82,24 @@ fn Schedule.dim_plain(self, longest: Ticks) -> Schedule? {
   proof plain_turns_keep_pace(dimmer, turn_size)
   proof all_turns_are_fair(dimmer, turn_size)
   dimmer
+}
+
+// Returns the unit that each window's share is rounded toward. That's the one that it had, so that
+// its flashes don't grow. But where a color has two windows in a turn, the first aims at the tick
+// nearest to its share, as far as that lengthens neither. The second is left the rest.
+fn aim_shares(passes: [Pass], rooms: [Room], turn_size: TurnSize, turn_unit: Ticks) -> List<Ticks> {
+  claim result.size == passes.size and every i, aim in result { aim <= passes[i].unit }
+
+  var limits = passes[..turn_size].map(pass => Int(pass.unit))
+  places = List.filled_by(turn_size, place => place)
+  for color in Color.all {
+    [first, second] = places.filter(place => rooms[place].window.color == color) else continue
+    both = rooms[first].unit + rooms[second].unit
+    nearest = (turn_unit * rooms[first].unit + both / 2) / both
+    limits[first] = max(nearest, turn_unit - passes[second].unit)
+  }
+
+  List.filled_by(passes.size, i => min(passes[i].unit, limits[i % turn_size]))
 }
 
 fn Schedule.dim_staggered(self, unit: Ticks) -> Schedule? {

@@ -114,7 +114,7 @@ pub fn Schedule.new(take wheel: Wheel, load_ticks: Ticks) -> Schedule fails NoTi
     }
 
     if unit > 0 {
-      passes = share_out(rooms, load_ticks, depth, unit, before: [])
+      passes = share_out(rooms, load_ticks, depth, unit, aims: [])
       proof plain_passes_have_weights(passes, depth)
       prove every size in 1..wheel.windows.size + 1 {
         if wheel.repeats_after(size) { has_equal_turns(passes, size, unit) }
@@ -219,17 +219,17 @@ fn tightest_color(rooms: [Room]) -> Color {
 
 // Divides each color's unit among its windows, in proportion to what each has time for. Filling the
 // first windows instead would bunch the light together, and waste a fast wheel.
-// A share is rounded down, unless its window had a longer one in `before`, which may be empty.
+// Each share is rounded toward its window's unit in `aims`, or down if that's empty.
 fn share_out(
   rooms: [Room],
   load_ticks: Ticks,
   depth: Depth,
   unit: Ticks,
-  before: [Pass],
+  aims: [Ticks],
 ) -> List<Pass> {
   proved require every room in rooms { is_usable(room, load_ticks, depth) }
   proved require every color: Color { 1 <= unit <= total_room(rooms, color) }
-  proved require before.size <= rooms.size, every i, pass in before { pass.unit <= rooms[i].unit }
+  proved require aims.size <= rooms.size, every i, aim in aims { aim <= rooms[i].unit }
   claim result.size == rooms.size
   claim every i, pass in result { pass.window == rooms[i].window }
   claim every pass in result { is_on_time(pass, load_ticks) and is_binary(pass, depth) }
@@ -251,8 +251,8 @@ fn share_out(
 
     channel = Int(room.window.color)
     due = unit * room.unit + carry[channel]
-    had = before.get(done)?.unit else 0
-    share = had.clamp(due.floor_div(all_room[channel]), due.ceil_div(all_room[channel]))
+    aim = aims.get(done) else 0
+    share = aim.clamp(due.floor_div(all_room[channel]), due.ceil_div(all_room[channel]))
     prove share <= room.unit  // The carry never makes a share too long for its window.
     passes.push(lay_out(room.window, load_ticks, depth, share))
     carry[channel] = due - share * all_room[channel]
