@@ -1,7 +1,8 @@
 // Where a staggered schedule puts the heaviest plane that sits out any rounds.
 
-import colorwheel { Schedule, Wheel }
-import ./staggered { round_size, ticks_of }
+import colorwheel { Color, Schedule, Wheel }
+import random
+import ./staggered { round_size, segments_of, ticks_of }
 
 // The rounds that show a plane, numbered from 0.
 fn rounds_with(schedule: Schedule, bit: Int) -> List<Int> {
@@ -19,4 +20,38 @@ test "a plane that takes two of five turns isn't in the last and the first" {
   schedule = Schedule.staggered(Wheel.rgb(9990, 1110, turns: 5), 2500)
   expect (schedule.depth, schedule.unit) == (8, 140)
   expect rounds_with(schedule, 5) is [first, second] and 2 <= second - first <= 3
+}
+
+// The gaps are counted on into the next frame.
+fn expect_even_gaps(schedule: Schedule) {
+  rounds = schedule.passes.size / round_size(schedule.wheel)
+  for bit in reverse 8 - schedule.depth..8 {
+    shown = rounds_with(schedule, bit)
+    if shown.size == rounds { continue }
+
+    next = shown[1..] + [shown[0] + rounds]
+    gaps = List.filled_by(shown.size, i => next[i] - shown[i]).sorted()
+    expect gaps[gaps.size - 1] - gaps[0] <= 1
+    return
+  }
+}
+
+test "the demo's wheels space that plane evenly, with any load up to 4,000" {
+  (turns, thousands) = (each(2..=8), each(0..4))
+  third = 166_500 / turns / 3
+  wheel = Wheel.rgb(third - third / 10, third / 10, turns)
+  for load_ticks in 1000 * thousands..=1000 * (thousands + 1) {
+    expect_even_gaps(Schedule.staggered(wheel, load_ticks))
+  }
+}
+
+// A tick of the unit frees several in each round, which makes up for how they differ.
+test "so do other wheels whose rounds are nearly alike" (seed: u32) {
+  var rng = random.new(seed)
+  for _ in 0..10 {
+    ticks = 2000 + rng.below(20_000)
+    var segments = segments_of(Color.all.repeat(4 + rng.below(20)), ticks, ticks / 9)
+    segments[rng.below(segments.size)].ticks += rng.below(2)
+    expect_even_gaps(Schedule.staggered(Wheel.new(segments), rng.below(ticks / 3)))
+  }
 }
