@@ -27,7 +27,8 @@ A *round* is the shortest repeat of a wheel's order of colors, whatever its leng
 - On a plain schedule, a segment that's too short for all the kept planes stays dark, if another of its color has time for them.
 - On a plain schedule, a color's segments share its light in whole ticks a level, in proportion to what each has time for. So one whose share is under a tick may stay dark too.
 - On a staggered schedule, a segment shows any of the kept planes, each at most once and for at least a tick. In every round, each plane gets the same ticks in red, green and blue.
-- A staggered segment's flashes go from longest to shortest. A color's segments share a round's top plane as they share the plain schedule's light in that round, and if it has none there, the one with the most room takes it all. Each other plane goes to those with the most room. A low plane that takes several rounds is scattered through the frame.
+- A staggered segment's flashes go from longest to shortest. A color's segments share a round's top plane as they share the plain schedule's light in that round, and if it has none there, the one with the most room takes it all. Each other plane goes to those with the most room.
+- Before dimming, the heaviest plane that sits out any rounds is evenly spaced: the gaps between its rounds, counting on into the next frame, differ by at most one. This may cost a tick of the unit, but never a plane. It has to hold on the demo's wheels at 2 to 8 turns, with any load up to 4,000, and elsewhere gives way if no fit is found. Lighter planes may bunch.
 - A dimmed plain schedule's unit is rounded down to a multiple of the turns, and a percent is too low if that leaves nothing. A wheel whose segments repeat within a turn is dimmed as the shorter wheel turning more often, but only if their lengths repeat too.
 - Where a color has two segments in a turn, dimming a plain schedule rounds each one's exact share to the nearest tick, and a tie goes to the first. If that would lengthen a segment's flashes, the odd tick goes to the other. With three or more, even if some are dark, each share is rounded toward what its segment had.
 - A dimmed staggered schedule's unit is rounded down to a tick. A percent is too low unless each round can have a tick of the second plane, and one of the top plane for each segment that the undimmed plain schedule lights, with no round more than a tick behind another.

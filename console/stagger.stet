@@ -6,15 +6,19 @@
 //   first    77777777..6666......5555......3.........
 //   second   77777777..6666......44..................
 //
-// This is a quick search and not a complete one. Nothing here is proved, since `Schedule.staggered`
-// checks what it finds.
+// This is a quick search and not a complete one. Its drafts aren't proved, since
+// `Schedule.staggered` checks them.
 
 import ./color { Color }
 import ./pass { Bit, Depth, Pass, level_bits, lit_per_round }
-import ./slot { Slot }
+import ./slot { Slot, red_ticks }
+import ./spacing { even_moves, is_evenly_spaced }
 import ./wheel { Ticks }
 
 pub const top_bit = level_bits - 1
+
+// Each try at even spacing costs a whole draft. This many can start a plane in any of eight rounds.
+const spacing_tries = 8
 
 // `slots` has a slot for each of the wheel's windows.
 pub data Draft { unit: Ticks, slots: List<Slot> }
@@ -24,26 +28,68 @@ pub data Draft { unit: Ticks, slots: List<Slot> }
 pub type Planner { plain: [Pass], load_ticks: Ticks, round_size: Size, round_order: List<Int> }
 
 pub fn Planner.new(plain: [Pass], load_ticks: Ticks, round_size: Size) -> Planner {
-  // Any run of this order is scattered through the frame, as in 0, 4, 2, 6, 1, 5, 3, 7. So a plane
-  // that takes several rounds doesn't bunch in one part of it.
+  // Most runs of this order are scattered through the frame, as in 0, 4, 2, 6, 1, 5, 3, 7. So a
+  // plane that takes several rounds seldom bunches in one part of it.
   var round_order = List.filled_by(plain.size / round_size, round => round)
   round_order.sort_by_int(round => u32(round).reverse_bits())
   Planner { plain, load_ticks, round_size, round_order }
 }
 
-// Returns a draft of `depth` planes, with as long a unit above `to_beat` as it can find.
+// Returns a draft of `depth` planes, with as long a unit above `to_beat` as it can find, less any
+// tick that even spacing costs.
 pub fn Planner.brightest(self, depth: Depth, to_beat: Ticks) -> Draft? {
   // Every round gets as many ticks of the top plane as any needs, wherever the odd ones fall.
   most_lit = lit_per_round(@plain, @round_size).max() else panic("a wheel has no rounds")
   top_ticks = max(most_lit, min(depth, 2)) * @round_order.size
-  var best = try @draft(depth, max(top_ticks.ceil_div(1 << (depth - 1)), to_beat + 1))
+  lowest = max(top_ticks.ceil_div(1 << (depth - 1)), to_beat + 1)
+  var best = try @draft(depth, lowest)
   var high = @plain.sum(pass => pass.window.end - pass.window.start) / 3 / ((1 << depth) - 1)
   while best.unit < high {
     middle = (best.unit + high + 1) / 2
     if @draft(depth, middle) is some(brighter) { best = brighter } else { high = middle - 1 }
   }
 
-  best
+  @space_out(depth, best, lowest)
+}
+
+// Even spacing is worth a tick of the unit. If that isn't enough, it gives way.
+fn Planner.space_out(self, depth: Depth, take best: Draft, lowest: Int) -> Draft {
+  claim result.unit == best.unit or lowest <= result.unit == best.unit - 1
+
+  if @spaced(depth, best) is some(spaced) { return spaced }
+  if best.unit <= lowest { return best }
+  dimmer = @draft(depth, best.unit - 1) else return best
+  @spaced(depth, dimmer) else best
+}
+
+// Returns a draft with this one's unit, in which the heaviest plane that sits out any rounds is
+// evenly spaced. Rounds differ, if only by the top planes' odd ticks, so their flashes can't just
+// trade places. They're offered in another order instead, and the planes are dealt out again.
+fn Planner.spaced(self, depth: Depth, given: Draft) -> Draft? {
+  var order = @round_order, shown = given.bunched_plane(depth, @round_size) else return given
+  for shift in 0..spacing_tries {
+    moves = even_moves(shown, shift)
+    planner = Planner { ..self, round_order: order.map(round => moves[round]) }
+    draft = planner.draft(depth, given.unit) else continue
+
+    // The plane may now take a round more or less, and need spacing again.
+    shown = draft.bunched_plane(depth, @round_size) else return draft
+    order = planner.round_order
+  }
+
+  none
+}
+
+// Returns which rounds show the heaviest plane that sits out any, unless they're evenly spaced.
+fn Draft.bunched_plane(self, depth: Depth, round_size: Size) -> List<Bool>? {
+  for bit in reverse level_bits - depth..top_bit - 1 {
+    shown = @slots.chunks(round_size).map(round => red_ticks(round, bit) > 0)
+    if shown.has(false) {
+      return if is_evenly_spaced(shown) { none } else { shown }
+    }
+  }
+
+  none
 }
 
 fn Planner.draft(self, depth: Depth, unit: Ticks) -> Draft? {

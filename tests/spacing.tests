@@ -22,6 +22,19 @@ test "a plane that takes two of five turns isn't in the last and the first" {
   expect rounds_with(schedule, 5) is [first, second] and 2 <= second - first <= 3
 }
 
+test "even spacing may cost a tick of the unit" {
+  wheel = Wheel.rgb(8325, 925, turns: 6)
+  expect [1902, 1903].map(load_ticks => Schedule.staggered(wheel, load_ticks).unit) == [166, 165]
+}
+
+test "it gives way where the long rounds are neighbors, and the short ones are nearly full" {
+  long = segments_of(Color.all, 12_000, 1000)
+  short = segments_of(Color.all, 9000, 1000)
+  schedule = Schedule.staggered(Wheel.new(long + long + short + short), 1500)
+  expect (schedule.depth, schedule.unit) == (8, 156)
+  expect rounds_with(schedule, 5) == [0, 1]
+}
+
 // The gaps are counted on into the next frame.
 fn expect_even_gaps(schedule: Schedule) {
   rounds = schedule.passes.size / round_size(schedule.wheel)
