@@ -198,3 +198,17 @@ test "the demo's wheels keep eight planes and 80% of the frame, with any load up
     expect staggered.depth == 8 and 3 * staggered.lit_ticks(255) >= 166_500 * 80 / 100
   }
 }
+
+test "README.md's warnings about loads and staggering are true" {
+  lengths: List<(Color, Int)> = [(:red, 5200), (:green, 2600), (:blue, 5200), (:green, 2000)]
+  uneven = Wheel.new(lengths.map(((color, ticks)) => Segment { color, ticks, spoke_ticks: 350 }))
+  expect [285, 286].map(load => Schedule.new(uneven, load).passes[3].unit > 0) == [true, false]
+
+  rgb = Wheel.rgb(5200, 350)
+  lit = [694, 693].map(load => 3 * Schedule.new(rgb, load).lit_ticks(255))
+  expect lit.map(ticks => (100.0 * F64(ticks) / F64(rgb.frame_ticks)).to_fixed(0)) == ["48", "23"]
+
+  two_greens = Wheel.new(segments_of([:red, :green, :blue, :green], 6244, 693), turns: 6)
+  expect ticks_of(Schedule.new(two_greens, 3000).passes[3..4], :green, 6) > 0
+  expect ticks_of(Schedule.staggered(two_greens, 3000).passes[3..4], :green, 6) == 0
+}
