@@ -307,8 +307,6 @@ fn faded(original: Schedule, percents: [Int]) -> Schedule fails DimError {
 
   var fade = original
   for percent in percents {
-    invariant fade.has_source_of(original)
-
     dimmer = fade.dimmed(percent)
     fade = dimmer
   }

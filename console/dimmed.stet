@@ -159,7 +159,7 @@ spec fn can_light(lit: [Int], depth: Depth, top_ticks: Int) -> Bool {
     and every other in lit { top_ticks >= lit.sum(count => max(count, other - 1)) }
 }
 
-// Whether the two have all that dimming leaves alone in common.
+// Whether the two are alike in everything that dimming leaves alone.
 pub spec fn Schedule.has_source_of(self, other: Schedule) -> Bool {
   identical(@wheel, other.wheel)
     and @load_ticks == other.load_ticks

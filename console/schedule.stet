@@ -247,6 +247,7 @@ fn share_out(
           == unit * total_room(rooms[..done], color)
     }
 
+    // So the light keeps pace with the room.
     invariant is_spread_evenly(passes, rooms, unit)
 
     channel = Int(room.window.color)

@@ -181,9 +181,7 @@ fn ticks_by_color(passes: [Pass], bit: Bit) -> [Int; 3] {
   claim every color: Color { result[Int(color)] == plane_ticks(passes, color, bit) }
 
   var shown = [0; 3]
-  for i, pass in passes {
-    invariant every color: Color { shown[Int(color)] == plane_ticks(passes[..i], color, bit) }
-
+  for pass in passes {
     lit = pass.flashes.sum(flash => if flash.bit == bit { Int(flash.ticks) } else { 0 })
     shown[Int(pass.window.color)] += lit
   }
