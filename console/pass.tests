@@ -1,3 +1,5 @@
+import /tests/model { fits_somehow }
+
 fn red_window(ticks: Ticks, spoke_ticks: Ticks) -> Window {
   Window { color: :red, start: 100, end: 100 + ticks, spoke_end: 100 + ticks + spoke_ticks }
 }
@@ -41,16 +43,6 @@ test "no longer unit fits" (ticks: u8, spoke_ticks: u8, load_ticks: u8, depth: D
   for unit in 1..=256 {
     expect fits(window, load_ticks, depth, unit) == (unit <= longest)
   }
-}
-
-// Tries flashes of these lengths in every order, starting each one as early as it can.
-fn fits_somehow(window: Window, load_ticks: Int, lengths: [Int], start: Int) -> Bool {
-  if lengths.is_empty() { return start <= window.spoke_end }
-  lengths.any(ticks => {
-    rest = lengths.filter(other => other != ticks)
-    start + ticks <= window.end
-      and fits_somehow(window, load_ticks, rest, start + max(ticks, load_ticks))
-  })
 }
 
 test "planes that don't fit wouldn't fit in any other order" {

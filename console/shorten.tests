@@ -1,5 +1,5 @@
 import ./schedule { Schedule }
-import ./wheel { Segment, Wheel }
+import /tests/samples { wheel_of }
 
 // Each window's ticks for one plane of one color, once the schedule has this unit.
 fn ticks_at(schedule: Schedule, unit: Ticks, color: Color, bit: Bit) -> List<Int> {
@@ -24,14 +24,8 @@ test "each plane is shortened in the turns that had it" {
 }
 
 test "a short window keeps a tick of the top plane" {
-  lengths: List<(Color, Ticks)> = [
-    (:green, 30),
-    (:green, 900),
-    (:green, 0),
-    (:red, 900),
-    (:blue, 900),
-  ]
-  wheel = Wheel.new(lengths.map(((color, ticks)) => Segment { color, ticks, spoke_ticks: 0 }))
+  wheel =
+    wheel_of([(:green, 30), (:green, 900), (:green, 0), (:red, 900), (:blue, 900)], spoke_ticks: 0)
   var turn = wheel.windows.map(window => Slot { window, ticks: [window.end - window.start; 8] })
   trim(edit turn, :green, 7, 4)
   trim(edit turn, :green, 6, 4)

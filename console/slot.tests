@@ -1,4 +1,5 @@
 import random
+import /tests/model { fits_somehow }
 
 fn red_slot(ticks: Ticks, spoke_ticks: Ticks) -> Slot {
   end = 100 + ticks
@@ -20,20 +21,6 @@ test "the longest flash goes first, whichever plane it shows" {
 test "a slot with no planes stays dark" {
   slot = red_slot(27, 5)
   expect slot.lay_out(5) == Pass { window: slot.window, unit: 0, flashes: [] }
-}
-
-// Tries flashes of these lengths in every order, starting each one as early as it can.
-fn fits_somehow(window: Window, load_ticks: Int, lengths: [Int], start: Int) -> Bool {
-  if lengths.is_empty() { return start <= window.spoke_end }
-  for i, ticks in lengths {
-    rest = lengths[..i] + lengths[i + 1..]
-    if start + ticks <= window.end
-        and fits_somehow(window, load_ticks, rest, start + max(ticks, load_ticks)) {
-      return true
-    }
-  }
-
-  false
 }
 
 test "a flash fits in some order exactly when there's room for it" (seed: u32) {

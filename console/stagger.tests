@@ -1,5 +1,6 @@
 import ./schedule { Schedule }
-import ./wheel { Segment, Wheel }
+import ./wheel { Wheel }
+import /tests/samples { wheel_of }
 
 fn brightest(wheel: Wheel, load_ticks: Ticks, depth: Depth) -> Draft? {
   plain = Schedule.new(wheel, load_ticks)
@@ -28,8 +29,7 @@ test "a low plane that takes many turns is in every quarter of the frame" {
 }
 
 test "a color's windows share the top plane, and the roomiest takes the next" {
-  lengths: List<(Color, Ticks)> = [(:red, 765), (:green, 255), (:blue, 765), (:green, 510)]
-  wheel = Wheel.new(lengths.map(((color, ticks)) => Segment { color, ticks, spoke_ticks: 0 }))
+  wheel = wheel_of([(:red, 765), (:green, 255), (:blue, 765), (:green, 510)], spoke_ticks: 0)
   draft = brightest(wheel, 0, 2) else panic("no draft")
   expect draft.ticks_of(:green, 7) == [170, 340]
   expect draft.ticks_of(:green, 6) == [85, 170]

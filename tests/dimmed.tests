@@ -1,8 +1,8 @@
 import colorwheel {
   Color, DimError, Exposure, Eye, Frame, Picture, Rgb, Scene, Schedule, Sprite, Velocity, Wheel,
 }
-import ./staggered { segments_of, ticks_of }
-import ./staggered_views { gray, still_view }
+import ./measures { ticks_of }
+import ./samples { gray, segments_of, still_view }
 
 fn slow_schedule() -> Schedule { Schedule.new(Wheel.rgb(5200, 350), 30) }
 

@@ -1,20 +1,7 @@
 import colorwheel { Color, DimError, Pass, Schedule, Segment, Wheel, Window }
 import random
-import ./staggered {
-  expect_gray_turns, expect_prompt_flashes, odd_segments, round_size, segments_of, ticks_of,
-  uneven_rounds,
-}
-
-// The fewest segments after which the wheel repeats.
-fn turn_size(wheel: Wheel) -> Int {
-  shapes = wheel.windows.map(window => {
-    (window.color, window.end - window.start, window.spoke_end - window.end)
-  })
-
-  var size = 1
-  while shapes[..size].repeat(shapes.size / size) != shapes { size += 1 }
-  size
-}
+import ./measures { expect_gray_turns, expect_prompt_flashes, round_size, ticks_of, turn_size }
+import ./samples { odd_segments, segments_of, uneven_rounds }
 
 // Whether each round can have a tick of the second plane, and one of the top plane for each window
 // that the plain schedule lights. The odd ticks go to the rounds that need the most.

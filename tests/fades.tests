@@ -2,7 +2,8 @@
 
 import colorwheel { Color, Schedule, Wheel }
 import random
-import ./staggered { odd_segments, segments_of, ticks_of, uneven_rounds }
+import ./measures { ticks_of }
+import ./samples { odd_segments, segments_of, uneven_rounds }
 
 fn faded(schedule: Schedule, steps: Int) -> Schedule {
   var fade = schedule

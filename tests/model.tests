@@ -1,7 +1,7 @@
 // A slow console that works a pixel and a tick at a time, and has no bitplanes. It takes the times
 // of the flashes from a Schedule, whose rules are proved.
 
-import colorwheel { Color, Pass, Rgb, Scene, Schedule, SpriteMotion, Velocity }
+import colorwheel { Color, Pass, Rgb, Scene, Schedule, SpriteMotion, Velocity, Window }
 
 // At one tick, the mirrors show this bit of this color, with the sprites as they are at
 // `sprite_tick`.
@@ -82,4 +82,18 @@ pub fn seen_at(
   }
 
   ticks
+}
+
+// Tries flashes of these lengths in every order, starting each one as early as it can.
+pub fn fits_somehow(window: Window, load_ticks: Int, lengths: [Int], start: Int) -> Bool {
+  if lengths.is_empty() { return start <= window.spoke_end }
+  for i, ticks in lengths {
+    rest = lengths[..i] + lengths[i + 1..]
+    if start + ticks <= window.end
+        and fits_somehow(window, load_ticks, rest, start + max(ticks, load_ticks)) {
+      return true
+    }
+  }
+
+  false
 }

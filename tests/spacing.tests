@@ -2,7 +2,8 @@
 
 import colorwheel { Color, Schedule, Wheel }
 import random
-import ./staggered { round_size, segments_of, ticks_of }
+import ./measures { round_size, ticks_of }
+import ./samples { demo_wheel, segments_of }
 
 // The rounds that show a plane, numbered from 0.
 fn rounds_with(schedule: Schedule, bit: Int) -> List<Int> {
@@ -50,9 +51,7 @@ fn expect_even_gaps(schedule: Schedule) {
 }
 
 test "the demo's wheels space that plane evenly, with any load up to 4,000" {
-  (turns, thousands) = (each(2..=8), each(0..4))
-  third = 166_500 / turns / 3
-  wheel = Wheel.rgb(third - third / 10, third / 10, turns)
+  (wheel, thousands) = (demo_wheel(turns: each(2..=8)), each(0..4))
   for load_ticks in 1000 * thousands..=1000 * (thousands + 1) {
     expect_even_gaps(Schedule.staggered(wheel, load_ticks))
   }

@@ -1,59 +1,7 @@
-import colorwheel { Color, NoTime, Pass, Schedule, Segment, Wheel }
-import random { Rng }
-
-pub fn segments_of(colors: [Color], ticks: Int, spoke_ticks: Int) -> List<Segment> {
-  colors.map(color => Segment { color, ticks, spoke_ticks })
-}
-
-pub fn ticks_of(passes: [Pass], color: Color, bit: Int) -> Int {
-  var ticks = 0
-  for pass in passes {
-    for flash in pass.flashes {
-      if pass.window.color == color and flash.bit == bit { ticks += flash.ticks }
-    }
-  }
-
-  ticks
-}
-
-// The fewest segments after which the order of colors repeats.
-pub fn round_size(wheel: Wheel) -> Int {
-  colors = wheel.windows.map(window => window.color)
-  var size = 1
-  while colors[..size].repeat(colors.size / size) != colors { size += 1 }
-  size
-}
-
-pub fn expect_prompt_flashes(schedule: Schedule) {
-  for pass in schedule.passes {
-    expect Set.of(pass.flashes.map(flash => flash.bit)).size == pass.flashes.size
-    expect pass.unit == (pass.flashes.map(flash => flash.ticks).min() else 0)
-    var free_at: Int = pass.window.start
-    for flash in pass.flashes {
-      expect flash.start == free_at and flash.ticks >= 1
-      expect flash.start + flash.ticks <= pass.window.end
-      free_at += max(flash.ticks, schedule.load_ticks)
-    }
-
-    expect free_at <= pass.window.spoke_end
-  }
-}
-
-pub fn expect_gray_turns(schedule: Schedule, turn_size: Int) {
-  for bit in 0..8 {
-    turns = schedule.passes.chunks(turn_size).list()
-    red = turns.map(turn => ticks_of(turn, :red, bit))
-    expect turns.map(turn => ticks_of(turn, :green, bit)) == red
-    expect turns.map(turn => ticks_of(turn, :blue, bit)) == red
-
-    is_kept = bit >= 8 - schedule.depth
-    expect red.sum() == if is_kept { schedule.unit << (bit + schedule.depth - 8) } else { 0 }
-    if is_kept and bit >= 6 {
-      least = red.min() else panic("no turns")
-      expect least >= 1 and red.all(ticks => ticks <= least + 1)
-    }
-  }
-}
+import colorwheel { Color, NoTime, Schedule, Segment, Wheel }
+import random
+import ./measures { expect_gray_turns, expect_prompt_flashes, round_size, ticks_of }
+import ./samples { demo_wheel, odd_segments, segments_of, uneven_rounds, wheel_of }
 
 // Tries every rule of a staggered schedule, on a wheel that has these segments.
 fn expect_rules(segments: [Segment], turns: Int, load_ticks: Int) {
@@ -74,34 +22,6 @@ fn expect_rules(segments: [Segment], turns: Int, load_ticks: Int) {
   expect_prompt_flashes(staggered)
   expect_gray_turns(staggered, segments.size)
   if staggered.is_staggered { expect_gray_turns(staggered, round_size(wheel)) }
-}
-
-pub fn odd_segments(edit rng: Rng, longest: Int) -> List<Segment> {
-  var colors =
-    Color.all + List.filled_by(rng.below(1 << rng.below(5)), _ => Color.all[rng.below(3)])
-  rng.shuffle(edit colors)
-  colors.map(color => Segment {
-    color,
-    ticks: 1 + (rng.below(longest) >> rng.below(3)),
-    spoke_ticks: rng.below(longest) >> rng.below(12),
-  })
-}
-
-// Repeats an order of colors. After the first round, a segment may be a few ticks longer, or much
-// shorter, or have no time at all.
-pub fn uneven_rounds(edit rng: Rng, longest: Int) -> List<Segment> {
-  round = odd_segments(edit rng, longest)
-  var segments = round.repeat(2 + rng.below(4))
-  for edit segment in segments[round.size..] {
-    match rng.below(16) {
-      0..=3 => segment.ticks += rng.below(3)
-      4 => segment.spoke_ticks += 1
-      5 => segment.ticks = segment.ticks >> rng.below(6)
-      else => {}
-    }
-  }
-
-  segments
 }
 
 test "wheels whose rounds differ keep every rule" (seed: u32) {
@@ -190,9 +110,7 @@ test "a wheel with no time for one plane is refused" {
 }
 
 test "the demo's wheels keep eight planes and 80% of the frame, with any load up to 1,000" {
-  turns = each(2..=8)
-  third = 166_500 / turns / 3
-  wheel = Wheel.rgb(third - third / 10, third / 10, turns)
+  wheel = demo_wheel(turns: each(2..=8))
   for load_ticks in 0..=1000 {
     staggered = Schedule.staggered(wheel, load_ticks)
     expect staggered.depth == 8 and 3 * staggered.lit_ticks(255) >= 166_500 * 80 / 100
@@ -200,8 +118,7 @@ test "the demo's wheels keep eight planes and 80% of the frame, with any load up
 }
 
 test "README.md's warnings about loads and staggering are true" {
-  lengths: List<(Color, Int)> = [(:red, 5200), (:green, 2600), (:blue, 5200), (:green, 2000)]
-  uneven = Wheel.new(lengths.map(((color, ticks)) => Segment { color, ticks, spoke_ticks: 350 }))
+  uneven = wheel_of([(:red, 5200), (:green, 2600), (:blue, 5200), (:green, 2000)], 350)
   expect [285, 286].map(load => Schedule.new(uneven, load).passes[3].unit > 0) == [true, false]
 
   rgb = Wheel.rgb(5200, 350)

@@ -1,20 +1,7 @@
-import colorwheel {
-  Color, Exposure, Eye, Frame, Picture, Rgb, Scene, Schedule, Segment, Sprite, Velocity, Wheel,
-}
+import colorwheel { Color, Frame, Picture, Rgb, Scene, Schedule, Sprite, Velocity, Wheel }
+import ./measures { center_of }
 import ./model
-
-const black = Rgb(0, 0, 0)
-
-pub fn gray(level: Int) -> Rgb { Rgb(u8(level), u8(level), u8(level)) }
-
-pub fn still_view(schedule: Schedule, picture: Picture) -> Exposure {
-  Eye.still.watch(Frame.new(schedule, Scene { background: picture }, :between_frames))
-}
-
-pub fn center_of(seen: Exposure, color: Color, y: Int) -> F64 {
-  ticks = List.filled_by(seen.width, x => seen.lit_ticks(x, y, color))
-  F64(List.filled_by(seen.width, x => x * ticks[x]).sum()) / F64(ticks.sum())
-}
+import ./samples { gray, segments_of, still_view, tracked_dots }
 
 test "a still pixel gets a unit for each step of five planes" {
   schedule = Schedule.staggered(Wheel.rgb(40, 0, turns: 2), 10)
@@ -29,15 +16,8 @@ test "a still eye gets back a whole ramp, despite slow loads" {
 }
 
 test "a tracked gray dot's colors land within one turn's travel, at every level" {
-  colors: List<Color> = [:red, :green, :blue, :green]
-  wheel = Wheel.new(colors.map(color => Segment { color, ticks: 6244, spoke_ticks: 693 }), turns: 6)
-  velocity = Velocity { x: 48 }
-
-  // Row y has the dot of level y.
-  dots = Sprite { picture: Picture.filled_by(1, 256, (_, y) => gray(y)), x: 60, y: 0, velocity }
-  scene = Scene { background: Picture.filled(120, 256, black), sprites: [dots] }
-  frame = Frame.new(Schedule.staggered(wheel, 2000), scene, :between_frames)
-  seen = Eye.tracking(velocity).watch(frame)
+  wheel = Wheel.new(segments_of([:red, :green, :blue, :green], 6244, 693), turns: 6)
+  seen = tracked_dots(Schedule.staggered(wheel, 2000), width: 120, x: 60, speed: 48)
   for level in 1..=255 {
     centers = Color.all.map(color => center_of(seen, color, level))
     expect centers.all(a => centers.all(b => a - b <= 8.0))
@@ -53,7 +33,7 @@ test "a dot that moves between colors is where it is at each segment's half ligh
     velocity: Velocity { x: 240 },
   }
 
-  scene = Scene { background: Picture.filled(240, 1, black), sprites: [dot] }
+  scene = Scene { background: Picture.filled(240, 1, gray(0)), sprites: [dot] }
   frame = Frame.new(schedule, scene, :between_colors)
   expect model.half_light(schedule.passes[0]) == 10
   for pass in schedule.passes {

@@ -1,16 +1,12 @@
 // How a dimmed plain schedule shares the light of a color that has two segments in a turn.
 
-import colorwheel { Color, Schedule, Segment, Wheel }
+import colorwheel { Schedule }
+import ./samples { wheel_of }
 
 fn two_greens(red_and_blue: Int, first: Int, second: Int) -> Schedule {
-  lengths: List<(Color, Int)> = [
-    (:red, red_and_blue),
-    (:green, first),
-    (:blue, red_and_blue),
-    (:green, second),
-  ]
-  segments = lengths.map(((color, ticks)) => Segment { color, ticks, spoke_ticks: 350 })
-  Schedule.new(Wheel.new(segments), 30)
+  wheel =
+    wheel_of([(:red, red_and_blue), (:green, first), (:blue, red_and_blue), (:green, second)], 350)
+  Schedule.new(wheel, 30)
 }
 
 fn green_units(schedule: Schedule) -> (Int, Int) {
