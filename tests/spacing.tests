@@ -28,7 +28,7 @@ test "even spacing may cost a tick of the unit" {
   expect [1902, 1903].map(load_ticks => Schedule.staggered(wheel, load_ticks).unit) == [166, 165]
 }
 
-test "it gives way where the long rounds are neighbors, and the short ones are nearly full" {
+test "even spacing gives way where the long rounds are neighbors, and the short ones are nearly full" {
   long = segments_of(Color.all, 12_000, 1000)
   short = segments_of(Color.all, 9000, 1000)
   schedule = Schedule.staggered(Wheel.new(long + long + short + short), 1500)
@@ -36,7 +36,7 @@ test "it gives way where the long rounds are neighbors, and the short ones are n
   expect rounds_with(schedule, 5) == [0, 1]
 }
 
-// The gaps are counted on into the next frame.
+// Looks at the heaviest plane that sits out any rounds, and counts its gaps on into the next frame.
 fn expect_even_gaps(schedule: Schedule) {
   rounds = schedule.passes.size / round_size(schedule.wheel)
   for bit in reverse 8 - schedule.depth..8 {
@@ -50,7 +50,7 @@ fn expect_even_gaps(schedule: Schedule) {
   }
 }
 
-test "the demo's wheels space that plane evenly, with any load up to 4,000" {
+test "a plane is evenly spaced on the demo's wheels, with any load up to 4,000" {
   (wheel, thousands) = (demo_wheel(turns: each(2..=8)), each(0..4))
   for load_ticks in 1000 * thousands..=1000 * (thousands + 1) {
     expect_even_gaps(Schedule.staggered(wheel, load_ticks))
@@ -58,7 +58,7 @@ test "the demo's wheels space that plane evenly, with any load up to 4,000" {
 }
 
 // A tick of the unit frees several in each round, which makes up for how they differ.
-test "so do other wheels whose rounds are nearly alike" (seed: u32) {
+test "a plane is evenly spaced on wheels whose rounds are nearly alike" (seed: u32) {
   var rng = random.new(seed)
   for _ in 0..10 {
     ticks = 2000 + rng.below(20_000)

@@ -1,7 +1,7 @@
-import colorwheel { Color, DimError, Pass, Schedule, Segment, Wheel, Window }
-import random
+// Works out slowly what a dimming has to give, from the rules alone.
+
+import colorwheel { Color, DimError, Pass, Schedule, Window }
 import ./measures { expect_gray_turns, expect_prompt_flashes, round_size, ticks_of, turn_size }
-import ./samples { odd_segments, segments_of, uneven_rounds }
 
 // Whether each round can have a tick of the second plane, and one of the top plane for each window
 // that the plain schedule lights. The odd ticks go to the rounds that need the most.
@@ -76,7 +76,7 @@ fn expect_nearest_shares(dim: Schedule, given: Schedule, size: Int) {
 }
 
 // Tries every rule of dimming. Returns the dimmed schedule, or the given one if it's refused.
-fn dim_and_check(given: Schedule, percent: Int) -> Schedule {
+pub fn dim_and_check(given: Schedule, percent: Int) -> Schedule {
   plain = Schedule.new(given.wheel, given.load_ticks)
   unit = expected_unit(given, plain, percent) else {
     expect given.dimmed(percent) fails DimError.too_low(percent)
@@ -114,79 +114,4 @@ fn dim_and_check(given: Schedule, percent: Int) -> Schedule {
   }
 
   dim
-}
-
-fn both_schedules(wheel: Wheel, load_ticks: Int) -> List<Schedule> {
-  plain = Schedule.new(wheel, load_ticks) catch _ { return [] }
-  [plain, Schedule.staggered(wheel, load_ticks)]
-}
-
-test "odd wheels keep every rule, however often they're dimmed" (seed: u32) {
-  var rng = random.new(seed)
-  for _ in 0..4 {
-    longest = 2 << rng.below(20)
-    wheel = Wheel.new(odd_segments(edit rng, longest), turns: 1 + rng.below(1 << rng.below(6)))
-    for schedule in both_schedules(wheel, rng.below(longest) >> rng.below(8)) {
-      var dim = schedule
-      for _ in 0..4 {
-        dim = dim_and_check(dim, 100 - (rng.below(100) >> rng.below(5)))
-      }
-    }
-  }
-}
-
-test "wheels whose rounds differ keep every rule, however often they're dimmed" (seed: u32) {
-  var rng = random.new(seed)
-  for _ in 0..4 {
-    longest = 2 << rng.below(12)
-    wheel = Wheel.new(uneven_rounds(edit rng, longest), turns: 1 + rng.below(1 << rng.below(4)))
-    for schedule in both_schedules(wheel, rng.below(longest) >> rng.below(4)) {
-      var dim = schedule
-      for _ in 0..4 {
-        dim = dim_and_check(dim, 100 - (rng.below(100) >> rng.below(7)))
-      }
-    }
-  }
-}
-
-test "plain wheels with two segments of each color keep every rule, all through a fade" (
-  seed: u32,
-) {
-  var rng = random.new(seed), colors = Color.all.repeat(2)
-  rng.shuffle(edit colors)
-  segments = colors.map(color => Segment { color, ticks: 1 + rng.below(6000), spoke_ticks: 350 })
-  var dim = Schedule.new(Wheel.new(segments, turns: 1 + rng.below(3)), rng.below(100))
-  for _ in 0..12 { dim = dim_and_check(dim, 99 - rng.below(40)) }
-}
-
-test "small wheels keep every rule, at every percent" {
-  (ticks, load_ticks) = each((7, 2), (23, 7), (40, 10), (40, 19))
-  more = each(0, 3)
-  segments = segments_of(Color.all, ticks, 1) + segments_of([Color.green].repeat(more), ticks, 0)
-  for schedule in both_schedules(Wheel.new(segments, turns: each(1, 2, 5, 12)), load_ticks) {
-    for percent in 1..=100 { _ = dim_and_check(schedule, percent) }
-  }
-}
-
-test "the longest frames keep every rule when they're dimmed" {
-  turns = each(1, 5, 85)
-  ticks = 0xffff_ffff / 3 / turns
-  for load_ticks in [0, 1, ticks / 5, ticks / 3, ticks / 2, ticks] {
-    for schedule in both_schedules(Wheel.rgb(ticks, 0, turns), load_ticks) {
-      for percent in [1, 50, 99, 100] { _ = dim_and_check(schedule, percent) }
-    }
-  }
-}
-
-test "a slow fade doesn't bunch a plain schedule's light in one of a color's segments" {
-  wheel =
-    Wheel.new(segments_of([:red, :blue], 25_500, 0) + segments_of([Color.green].repeat(5), 5100, 0))
-  var dim = Schedule.new(wheel, 0)
-  while dim.unit > 1 {
-    dim = dim_and_check(dim, 99)
-    for count in 1..=5 {
-      shown = dim.passes[2..2 + count].sum(pass => pass.unit)
-      expect (5 * shown - count * dim.unit).abs() < 5
-    }
-  }
 }

@@ -1,7 +1,9 @@
+// `Schedule.staggered`: the rules that it keeps, and what it gains.
+
 import colorwheel { Color, NoTime, Schedule, Segment, Wheel }
 import random
 import ./measures { expect_gray_turns, expect_prompt_flashes, round_size, ticks_of }
-import ./samples { demo_wheel, odd_segments, segments_of, uneven_rounds, wheel_of }
+import ./samples { demo_wheel, measured_wheel, odd_segments, segments_of, uneven_rounds, wheel_of }
 
 // Tries every rule of a staggered schedule, on a wheel that has these segments.
 fn expect_rules(segments: [Segment], turns: Int, load_ticks: Int) {
@@ -88,6 +90,25 @@ test "a wheel that repeats within a turn is planned as a shorter one" {
   doubled = Wheel.new(segments_of(Color.all.repeat(2), 8325, 925), turns: 3)
   expect Schedule.staggered(doubled, 2000).passes
     == Schedule.staggered(Wheel.rgb(8325, 925, turns: 6), 2000).passes
+}
+
+test "a fast wheel that's a tick from exact is staggered as well as the exact one" {
+  schedule = Schedule.staggered(measured_wheel(8325, each(8325, 8326), 925, 3), 2000)
+  expect (schedule.depth, schedule.unit) == (8, 152)
+  expect_gray_turns(schedule, 3)
+}
+
+test "a segment that the plain schedule leaves dark is lit, to keep its round gray" {
+  wheel = measured_wheel(4000, 3000, 0, 1)
+  (plain, staggered) = (Schedule.new(wheel, 1001), Schedule.staggered(wheel, 1001))
+  expect (plain.depth, plain.passes[4].unit, staggered.depth) == (3, 0, 3)
+  expect staggered.unit > plain.unit
+  expect_gray_turns(staggered, 3)
+}
+
+test "a round that has no time for a color leaves the schedule plain" {
+  wheel = measured_wheel(8325, 0, 925, 3)
+  expect Schedule.staggered(wheel, 2000) == Schedule.new(wheel, 2000)
 }
 
 test "a wheel with two greens keeps eight planes, and lights both" {

@@ -1,7 +1,9 @@
+// What mirrors and eyes make of a staggered schedule.
+
 import colorwheel { Color, Frame, Picture, Rgb, Scene, Schedule, Sprite, Velocity, Wheel }
 import ./measures { center_of }
 import ./model
-import ./samples { gray, segments_of, still_view, tracked_dots }
+import ./samples { gray, measured_wheel, segments_of, still_view, tracked_dots }
 
 test "a still pixel gets a unit for each step of five planes" {
   schedule = Schedule.staggered(Wheel.rgb(40, 0, turns: 2), 10)
@@ -21,6 +23,15 @@ test "a tracked gray dot's colors land within one turn's travel, at every level"
   for level in 1..=255 {
     centers = Color.all.map(color => center_of(seen, color, level))
     expect centers.all(a => centers.all(b => a - b <= 8.0))
+  }
+}
+
+test "a tick more or less in one segment leaves a tracked dot's colors in order" {
+  schedule = Schedule.staggered(measured_wheel(2500, each(2499..=2501), 278, 1), 30)
+  seen = tracked_dots(schedule, width: 241, x: 120, speed: 120)
+  for level in 1..=255 {
+    places = Color.all.map(color => center_of(seen, color, level))
+    expect 19.0 <= places[0] - places[1] <= 21.0 and 19.0 <= places[1] - places[2] <= 21.0
   }
 }
 
