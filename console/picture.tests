@@ -15,3 +15,8 @@ test "too few or too many bytes are refused, before anything is allocated" {
   expect Picture.from_rgb_bytes(1, 1, [1, 2, 3, 4]) fails WrongSize { expected: 3, found: 4 }
   expect Picture.from_rgb_bytes(0x7fff_ffff, 0x7fff_ffff, []) fails WrongSize { found: 0, .. }
 }
+
+test "a refusal says how many bytes the picture needs" {
+  refusal = "{Picture.from_rgb_bytes(2, 1, [1, 2, 3, 4, 5]).width}" catch e { "{e}" }
+  expect refusal == "the picture needs 6 bytes, but was given 5"
+}

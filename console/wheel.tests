@@ -67,3 +67,15 @@ test "a frame's ticks have to fit in 32 bits" {
   expect Wheel.rgb(max_frame_ticks / 3, 1) fails :frame_too_long
   expect Wheel.rgb(1, 0, turns: Int.max_value()) fails :frame_too_long
 }
+
+// Words the refusal of a red, a green and a blue segment with these ticks.
+fn refusal(ticks: [Ticks], spoke_ticks: Ticks, turns: Int) -> Text {
+  segments = Color.all.map(color => Segment { color, ticks: ticks[Int(color)], spoke_ticks })
+  "{Wheel.new(segments, turns).frame_ticks}" catch e { "{e}" }
+}
+
+test "a refusal says what's wrong with the wheel" {
+  expect refusal([5200; 3], 350, turns: 0) == "the wheel has to turn at least once in a frame"
+  expect refusal([5200, 5200, 0], 350, turns: 1) == "the wheel gives no time to blue"
+  expect refusal([1_000_000_000; 3], 0, turns: 2) == "a frame can last at most 4294967295 ticks"
+}

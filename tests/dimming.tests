@@ -125,26 +125,78 @@ test "a wheel that repeats within a turn is dimmed as a shorter one" {
   expect Schedule.new(doubled, 1000).dimmed(10) == fast_schedule().dimmed(10)
 }
 
-fn two_greens(red_and_blue: Int, first: Int, second: Int) -> Schedule {
-  wheel =
-    wheel_of([(:red, red_and_blue), (:green, first), (:blue, red_and_blue), (:green, second)], 350)
-  Schedule.new(wheel, 30)
+test "where staggering gains nothing, the schedule is dimmed as the plain one" {
+  wheel = Wheel.rgb(16_650, 1850, turns: 3)
+  schedule = Schedule.staggered(wheel, 30)
+  expect schedule == Schedule.new(wheel, 30) and (schedule.depth, schedule.unit) == (8, 195)
+  expect [50, 2].map(percent => schedule.dimmed(percent).unit) == [96, 3]
+  expect schedule.dimmed(1) fails DimError.too_low(1)
 }
 
-fn green_units(schedule: Schedule) -> (Int, Int) {
-  (schedule.passes[1].unit, schedule.passes[3].unit)
+fn two_greens(red_and_blue: Int, first: Int, second: Int, turns: Int = 1) -> Schedule {
+  lengths: List<(Color, Int)> = [
+    (:red, red_and_blue),
+    (:green, first),
+    (:blue, red_and_blue),
+    (:green, second),
+  ]
+  Schedule.new(wheel_of(lengths, 350, turns), 30)
+}
+
+fn green_units(schedule: Schedule) -> List<Int> {
+  schedule.passes.filter(pass => pass.window.color == Color.green).map(pass => Int(pass.unit))
 }
 
 test "each of two segments gets the nearest tick to its share, and a tie goes to the first" {
   schedule = two_greens(5200, 600, 4700)
   expect [100, 75, 55, 25, 10, 5].map(percent => green_units(schedule.dimmed(percent)))
-    == [(2, 18), (2, 13), (1, 10), (1, 4), (0, 2), (0, 1)]
+    == [[2, 18], [2, 13], [1, 10], [1, 4], [0, 2], [0, 1]]
 }
 
 test "one of two segments doesn't get the nearest tick if that would lengthen its flashes" {
   schedule = two_greens(4400, 400, 4700)
-  expect schedule.unit == 17 and green_units(schedule) == (0, 17)
-  expect green_units(schedule.dimmed(90)) == (0, 15)
+  expect schedule.unit == 17 and green_units(schedule) == [0, 17]
+  expect green_units(schedule.dimmed(90)) == [0, 15]
+}
+
+test "two segments get the same shares in every turn" {
+  schedule = two_greens(5200, 600, 4700, turns: 2)
+  expect schedule.unit == 40
+  expect green_units(schedule.dimmed(50)) == [1, 9, 1, 9]
+  expect green_units(schedule.dimmed(5)) == [0, 1, 0, 1]
+  expect schedule.dimmed(4) fails DimError.too_low(4)
+}
+
+test "the shares of three segments are rounded toward what they had" {
+  wheel =
+    wheel_of([(:red, 5200), (:green, 1000), (:blue, 5200), (:green, 2000), (:green, 2700)], 350)
+  schedule = Schedule.new(wheel, 30)
+  expect [100, 50, 25].map(percent => green_units(schedule.dimmed(percent)))
+    == [[3, 7, 10], [2, 3, 5], [1, 2, 2]]
+}
+
+// Each window's ticks of one plane of one color.
+fn window_ticks(schedule: Schedule, color: Color, bit: Int) -> List<Int> {
+  schedule.passes
+    .filter(pass => pass.window.color == color)
+    .map(pass => ticks_of([pass], color, bit))
+}
+
+test "a low plane is shortened in the turns that had it" {
+  schedule = Schedule.staggered(Wheel.rgb(12_488, 1387, turns: 4), 2500)
+  (half, color) = (schedule.dimmed(50), each(Color.all))
+  expect window_ticks(schedule, color, 5) == [0, 2785, 0, 2879]
+  expect half.unit == 88 and window_ticks(half, color, 5) == [0, 1384, 0, 1432]
+}
+
+test "turns trade places in a slight dimming, to keep the top two planes even" {
+  schedule = Schedule.staggered(Wheel.rgb(20, 0, turns: 6), 7)
+  (dim, color) = (schedule.dimmed(99), each(Color.all))
+  expect (schedule.depth, schedule.unit, dim.unit) == (2, 39, 38)
+  expect window_ticks(schedule, color, 7) == [13; 6]
+  expect window_ticks(schedule, color, 6) == [6, 7, 6, 7, 6, 7]
+  expect window_ticks(dim, color, 7) == [12, 13, 13, 12, 13, 13]
+  expect window_ticks(dim, color, 6) == [6, 6, 7, 6, 6, 7]
 }
 
 test "a wheel that's a tick from exact keeps its rounds gray at half the light" {
@@ -196,8 +248,7 @@ test "a fade leaves the top plane shared between a color's segments" {
   fade = faded(original, 196)
   expect (original.depth, original.unit, fade.unit) == (2, 1083, 108)
 
-  greens = fade.passes.filter(pass => pass.window.color == Color.green)
-  expect greens.map(pass => ticks_of([pass], :green, 7)) == [53, 55, 53, 55]
+  expect window_ticks(fade, :green, 7) == [53, 55, 53, 55]
   expect fade.passes == original.dimmed(10).passes
 }
 

@@ -41,6 +41,16 @@ test "a tracked sprite has fringes, unless it moves between colors, and then a s
   expect hues(Eye.tracking(velocity).watch(moved)) == "......WWWWWW......"
 }
 
+// This is README.md's example.
+test "a tracked white square has a red leading edge and a blue trailing one" {
+  schedule = Schedule.new(Wheel.rgb(5200, 350), 30)
+  velocity = Velocity { x: 12 }
+  square = Sprite { picture: Picture.filled(16, 16, white), x: 40, y: 20, velocity }
+  scene = Scene { background: Picture.filled(96, 64, black), sprites: [square] }
+  seen = Eye.tracking(velocity).watch(Frame.new(schedule, scene, :between_frames)).picture()
+  expect (seen.at(52, 28), seen.at(31, 28)) == (Rgb(243, 0, 0), Rgb(0, 0, 220))
+}
+
 test "a fast wheel with two greens has only narrow fringes" {
   colors: List<Color> = [:red, :green, :blue, :green]
   wheel = Wheel.new(colors.map(color => Segment { color, ticks: 468, spoke_ticks: 52 }), turns: 8)
