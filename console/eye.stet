@@ -8,7 +8,7 @@ part proofs/eye
 import ./bitplanes { is_on, plane_words, shift, word_bits }
 import ./color { Color }
 import ./frame { Frame, only_one_flash_shows }
-import ./motion { Point, Velocity, next_move, offset_at, never_turns_back, travel }
+import ./motion { Point, Velocity, never_turns_back, next_move, offset_at, travel }
 import ./pass { Bit }
 import ./picture { Picture, Side, index_of }
 

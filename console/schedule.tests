@@ -1,4 +1,4 @@
-import ./slot { Slot }
+import ./drafts/slot { Slot }
 import ./wheel { Segment, max_frame_ticks }
 
 type Turns = Int where 1 <= it <= 12

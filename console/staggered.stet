@@ -1,4 +1,4 @@
-// Makes a staggered schedule, by checking what the search in stagger.stet finds.
+// Makes a staggered schedule, by checking what drafts/search.stet finds.
 
 part of schedule
 

@@ -1,5 +1,5 @@
-import ./schedule { Schedule }
-import ./wheel { Wheel }
+import ../schedule { Schedule }
+import ../wheel { Wheel }
 import /tests/samples { wheel_of }
 
 fn brightest(wheel: Wheel, load_ticks: Ticks, depth: Depth) -> Draft? {

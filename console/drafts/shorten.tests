@@ -1,4 +1,4 @@
-import ./schedule { Schedule }
+import ../schedule { Schedule }
 import /tests/samples { wheel_of }
 
 // Each window's ticks for one plane of one color, once the schedule has this unit.

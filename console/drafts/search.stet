@@ -9,11 +9,11 @@
 // This is a quick search and not a complete one. Its drafts aren't proved, since
 // `Schedule.staggered` checks them.
 
-import ./color { Color }
-import ./pass { Bit, Depth, Pass, level_bits, lit_per_round }
+import ../color { Color }
+import ../pass { Bit, Depth, Pass, level_bits, lit_per_round }
+import ../wheel { Ticks }
 import ./slot { Slot, red_ticks }
 import ./spacing { even_moves, is_evenly_spaced }
-import ./wheel { Ticks }
 
 pub const top_bit = level_bits - 1
 

@@ -3,11 +3,11 @@
 //
 // Nothing here is proved, since `Schedule.dimmed` checks the result.
 
-import ./color { Color }
-import ./pass { Bit, Depth, level_bits }
+import ../color { Color }
+import ../pass { Bit, Depth, level_bits }
+import ../wheel { Ticks, Wheel }
+import ./search { Draft, even_share, top_bit }
 import ./slot { Slot, red_ticks }
-import ./stagger { Draft, even_share, top_bit }
-import ./wheel { Ticks, Wheel }
 
 // `unit` is at most the draft's, and is one that `Schedule.dimmed` allows.
 pub fn shorten(draft: Draft, wheel: Wheel, depth: Depth, unit: Ticks) -> List<Slot> {
