@@ -8,13 +8,13 @@ import ./console/frame
 import ./console/motion
 import ./console/pass
 import ./console/picture
+import ./console/planes
 import ./console/scene
 import ./console/schedule
 import ./console/wheel
 
-pub type Depth = pass.Depth
-
-pub type Bit = pass.Bit
+pub type Depth = planes.Depth
+pub type Bit = planes.Bit
 
 pub type Color = color.Color
 pub type Rgb = color.Rgb

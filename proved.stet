@@ -3,8 +3,9 @@
 import ./console/color { Color }
 import ./console/eye { Eye, steady_light }
 import ./console/frame { Frame, SpriteMotion, only_one_flash_shows, shown_tick }
-import ./console/pass { Bit, Depth, Flash, Pass, follows, has_digit, has_time, ticks_of }
+import ./console/pass { Flash, Pass, follows, has_time, ticks_of }
 import ./console/picture { Picture }
+import ./console/planes { Bit, Depth, has_digit }
 import ./console/scene { Scene }
 import ./console/schedule { DimError, Schedule, plain_turns_are_fair, plane_ticks, weight }
 import ./console/wheel { Segment, Ticks, Wheel }

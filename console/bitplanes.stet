@@ -4,7 +4,7 @@
 // bits past the last mirror are 0. A line is the row's eight planes, least significant first.
 
 import masks
-import ./pass { Bit, has_digit, level_bits }
+import ./planes { Bit, has_digit, level_bits }
 
 pub const word_bits = 64
 

@@ -131,7 +131,7 @@ fn fewest_top_ticks(lit: [Int], depth: Depth) -> Int {
   claim every ticks: Int { (ticks >= result) == can_light(lit, depth, ticks) }
 
   most = lit.max() else panic("a wheel has no rounds")
-  max(min(depth, 2) * lit.size, lit.sum(count => max(count, most - 1)))
+  max(least_top_ticks(depth) * lit.size, lit.sum(count => max(count, most - 1)))
 }
 
 // Returns the passes of the plain schedule for this wheel and load, at its full light.
@@ -155,7 +155,8 @@ spec fn Schedule.can_dim_to(self, unit: Int) -> Bool {
 // Each round needs a tick of the second plane, and one of the top plane for each window that has to
 // stay lit. Nor may it be more than a tick behind any other.
 spec fn can_light(lit: [Int], depth: Depth, top_ticks: Int) -> Bool {
-  top_ticks >= min(depth, 2) * lit.size
+  top_ticks >= lit.size
+    and (depth == 1 or top_ticks / 2 >= lit.size)
     and every other in lit { top_ticks >= lit.sum(count => max(count, other - 1)) }
 }
 

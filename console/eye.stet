@@ -9,8 +9,8 @@ import ./bitplanes { is_on, plane_words, shift, word_bits }
 import ./color { Color }
 import ./frame { Frame, only_one_flash_shows }
 import ./motion { Point, Velocity, never_turns_back, next_move, offset_at, travel }
-import ./pass { Bit }
 import ./picture { Picture, Side, index_of }
+import ./planes { Bit }
 
 // How many rows one core adds up at a time.
 const batch_rows = 32

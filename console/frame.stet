@@ -5,8 +5,9 @@ part proofs/frame
 import ./bitplanes { is_on, is_set, line_words, plane_in, plane_of, plane_words, transpose }
 import ./color { Color }
 import ./motion { Point }
-import ./pass { Bit, Pass, has_digit }
+import ./pass { Pass }
 import ./picture { Side }
+import ./planes { Bit, has_digit }
 import ./scene {
   Scene, are_places_at, draw_row, is_row_unchanged, layered, layers_make_the_scene, places_at,
   unchanged_row_looks_the_same,

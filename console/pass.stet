@@ -8,17 +8,8 @@
 //   plane    77777777666655.4..77777777
 
 import ./color { Color }
+import ./planes { Bit, Depth, level_bits }
 import ./wheel { Ticks, Window }
-
-pub const level_bits = 8
-
-// A binary digit of a level. 0 is the least significant.
-pub type Bit = Int where 0 <= it < level_bits
-
-pub spec fn has_digit(level: u8, bit: Bit) -> Bool { (Int(level) >> bit) % 2 == 1 }
-
-// How many bitplanes are shown. They're always the most significant ones.
-pub type Depth = Int where 1 <= it <= level_bits
 
 // From `start`, and for `ticks`, each mirror is lit if its level has this bit set.
 pub data Flash { bit: Bit, start: Ticks, ticks: Ticks }

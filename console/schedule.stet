@@ -7,9 +7,10 @@ import ./color { Color }
 import ./drafts/search { Draft, Planner }
 import ./drafts/shorten { shorten }
 import ./pass {
-  Bit, Depth, Pass, has_time, is_binary, is_on_time, is_prompt, is_well_formed, lay_out, level_bits,
-  lit_per_round, longest_unit, ticks_of, valid_pass_has_time,
+  Pass, has_time, is_binary, is_on_time, is_prompt, is_well_formed, lay_out, lit_per_round,
+  longest_unit, ticks_of, valid_pass_has_time,
 }
+import ./planes { Bit, Depth, is_in_top_two, least_top_ticks, level_bits, lowest_bit }
 import ./wheel { Ticks, Wheel, Window, turns_are_made_of_shortest }
 
 // None of this color's segments leaves the time to load even one bitplane.

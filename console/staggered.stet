@@ -119,7 +119,7 @@ fn keeps_rules(
   }
 
   for bit in 0..level_bits {
-    place = bit - (level_bits - depth)
+    place = bit - lowest_bit(depth)
     ticks = if place < 0 { 0 } else { unit << place }
     if not check_plane(passes, turn_size, bit, ticks) { return false }
     if not check_rounds(passes, round_size, bit, ticks) { return false }
@@ -136,7 +136,7 @@ fn check_plane(passes: [Pass], turn_size: TurnSize, bit: Bit, ticks: Int) -> Boo
     every color: Color { plane_ticks(passes, color, bit) == ticks }
   }
 
-  is_top = bit >= level_bits - 2
+  is_top = is_in_top_two(bit)
   var shown = [0; 3]
   for i, pass in passes {
     invariant every color: Color { shown[Int(color)] == plane_ticks(passes[..i], color, bit) }
@@ -169,7 +169,7 @@ fn check_rounds(passes: [Pass], round_size: TurnSize, bit: Bit, ticks: Int) -> B
     if shown != [shown[0]; 3] { return false }
 
     average = ticks * round_size / passes.size
-    if bit >= level_bits - 2 and ticks != 0 and not (1 <= average <= shown[0] <= average + 1) {
+    if is_in_top_two(bit) and ticks != 0 and not (1 <= average <= shown[0] <= average + 1) {
       return false
     }
   }
@@ -215,5 +215,9 @@ spec fn is_fair(turn: [Pass], bit: Bit, ticks: Int, all_passes: Int) -> Bool {
   average = if all_passes > 0 { ticks * turn.size / all_passes } else { 0 }
   plane_ticks(turn, :green, bit) == red
     and plane_ticks(turn, :blue, bit) == red
-    and (bit < level_bits - 2 or ticks == 0 or 1 <= average <= red <= average + 1)
+    and (is_low(bit) or ticks == 0 or 1 <= average <= red <= average + 1)
 }
+
+// Whether a plane may sit rounds out. The claims say this for themselves, so that a slip in
+// `is_in_top_two` can't change them too.
+spec fn is_low(bit: Bit) -> Bool { bit < level_bits - 2 }

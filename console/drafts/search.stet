@@ -10,12 +10,11 @@
 // `Schedule.staggered` checks them.
 
 import ../color { Color }
-import ../pass { Bit, Depth, Pass, level_bits, lit_per_round }
+import ../pass { Pass, lit_per_round }
+import ../planes { Bit, Depth, least_top_ticks, lowest_bit, second_bit, top_bit }
 import ../wheel { Ticks }
 import ./slot { Slot, red_ticks }
 import ./spacing { even_moves, is_evenly_spaced }
-
-pub const top_bit = level_bits - 1
 
 // Each try at even spacing costs a whole draft. This many can start a plane in any of eight rounds.
 const spacing_tries = 8
@@ -40,7 +39,7 @@ pub fn Planner.new(plain: [Pass], load_ticks: Ticks, round_size: Size) -> Planne
 pub fn Planner.brightest(self, depth: Depth, to_beat: Ticks) -> Draft? {
   // Every round gets as many ticks of the top plane as any needs, wherever the odd ones fall.
   most_lit = lit_per_round(@plain, @round_size).max() else panic("a wheel has no rounds")
-  top_ticks = max(most_lit, min(depth, 2)) * @round_order.size
+  top_ticks = max(most_lit, least_top_ticks(depth)) * @round_order.size
   lowest = max(top_ticks.ceil_div(1 << (depth - 1)), to_beat + 1)
   var best = try @draft(depth, lowest)
   var high = @plain.sum(pass => pass.window.end - pass.window.start) / 3 / ((1 << depth) - 1)
@@ -82,7 +81,7 @@ fn Planner.spaced(self, depth: Depth, given: Draft) -> Draft? {
 
 // Returns which rounds show the heaviest plane that sits out any, unless they're evenly spaced.
 fn Draft.bunched_plane(self, depth: Depth, round_size: Size) -> List<Bool>? {
-  for bit in reverse level_bits - depth..top_bit - 1 {
+  for bit in reverse lowest_bit(depth)..second_bit {
     shown = @slots.chunks(round_size).map(round => red_ticks(round, bit) > 0)
     if shown.has(false) {
       return if is_evenly_spaced(shown) { none } else { shown }
@@ -107,12 +106,12 @@ fn Planner.draft(self, depth: Depth, unit: Ticks) -> Draft? {
 
     if depth == 1 { continue }
     ticks = even_share(top_ticks / 2, round, rounds)
-    if @pour(edit here, top_bit - 1, ticks) < ticks { return none }
+    if @pour(edit here, second_bit, ticks) < ticks { return none }
   }
 
   // The shortest planes go first, so that each gets a round whose spokes can hide its load.
   var offered = 0
-  for bit in level_bits - depth..top_bit - 1 {
+  for bit in lowest_bit(depth)..second_bit {
     var left = top_ticks >> (top_bit - bit)
     for _ in 0..rounds {
       left -= @pour(edit slots.chunk(@round_order[offered % rounds], @round_size), bit, left)

@@ -4,9 +4,9 @@
 // Nothing here is proved, since `Schedule.dimmed` checks the result.
 
 import ../color { Color }
-import ../pass { Bit, Depth, level_bits }
+import ../planes { Bit, Depth, is_in_top_two, level_bits, lowest_bit, top_bit }
 import ../wheel { Ticks, Wheel }
-import ./search { Draft, even_share, top_bit }
+import ./search { Draft, even_share }
 import ./slot { Slot, red_ticks }
 
 // `unit` is at most the draft's, and is one that `Schedule.dimmed` allows.
@@ -21,9 +21,9 @@ pub fn shorten(draft: Draft, wheel: Wheel, depth: Depth, unit: Ticks) -> List<Sl
     for i, slot in draft.slots.chunk(source, turn_size) { here[i].ticks = slot.ticks }
 
     for place in 0..depth {
-      bit = level_bits - depth + place
+      bit = lowest_bit(depth) + place
       for round, edit share in shares {
-        if bit >= top_bit - 1 {
+        if is_in_top_two(bit) {
           share = even_share(unit << place, turn * rounds / turns + round, rounds)
         } else {
           // What a low plane loses in rounding down is carried to the next round that shows it.
@@ -33,7 +33,7 @@ pub fn shorten(draft: Draft, wheel: Wheel, depth: Depth, unit: Ticks) -> List<Sl
         }
       }
 
-      if bit >= top_bit - 1 and shares.size > 1 { move_odd_ticks(edit shares, here, bit) }
+      if is_in_top_two(bit) and shares.size > 1 { move_odd_ticks(edit shares, here, bit) }
       for round, share in shares {
         for color in Color.all { trim(edit here.chunk(round, round_size), color, bit, share) }
       }

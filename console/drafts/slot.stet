@@ -3,7 +3,8 @@
 // As in a plain pass, they go from longest to shortest. No other order fits more, since a spoke can
 // hide only the wait that follows the last flash.
 
-import ../pass { Bit, Flash, Pass, is_on_time, is_prompt, is_well_formed, level_bits }
+import ../pass { Flash, Pass, is_on_time, is_prompt, is_well_formed }
+import ../planes { Bit, level_bits }
 import ../wheel { Ticks, Window }
 
 // How long a window shows the plane of each bit. One that has 0 ticks isn't shown or loaded.

@@ -4,18 +4,17 @@ part of schedule
 
 // What `check_plane` finds out about the turns.
 spec fn keeps_pace(passes: [Pass], turn_size: TurnSize, bit: Bit, ticks: Int) -> Bool {
-  not (bit >= level_bits - 2 and 0 < ticks * turn_size < passes.size)
-    and every count in 0..passes.size + 1 {
-      if count % turn_size == 0 { is_level_after(passes, count, bit, ticks) }
-    }
+  (is_low(bit) or not (0 < ticks * turn_size < passes.size)) and every count in 0..passes.size + 1 {
+    if count % turn_size == 0 { is_level_after(passes, count, bit, ticks) }
+  }
 }
 
 spec fn is_level_after(passes: [Pass], count: Int, bit: Bit, ticks: Int) -> Bool {
   if not (0 < count <= passes.size) { return count == 0 }
-  due = if bit >= level_bits - 2 {
-    ticks * count / passes.size
-  } else {
+  due = if is_low(bit) {
     plane_ticks(passes[..count], :red, bit)
+  } else {
+    ticks * count / passes.size
   }
 
   every color: Color { plane_ticks(passes[..count], color, bit) == due }
@@ -69,7 +68,7 @@ proof fn turn_is_fair(passes: [Pass], start: Int, size: Int, bit: Bit, ticks: In
   require start >= 0, size >= 1, start + size <= passes.size, ticks >= 0
   require is_level_after(passes, start, bit, ticks),
     is_level_after(passes, start + size, bit, ticks)
-  require bit < level_bits - 2 or ticks == 0 or ticks * size >= passes.size
+  require is_low(bit) or ticks == 0 or ticks * size >= passes.size
   claim is_fair(passes[start..start + size], bit, ticks, passes.size)
 
   prove every color: Color {
