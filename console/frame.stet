@@ -144,7 +144,7 @@ pub fn Frame.is_lit(self, x: Int, y: Int, tick: Int) -> Bool {
 // Returns one row of one bitplane, for a pass that isn't dark.
 internal fn Frame.plane(self, pass_number: Int, bit: Bit, y: Int) -> [u64] {
   claim result.size == plane_words(@width)
-  claim if @schedule.passes.get(pass_number) is some(pass) and pass.unit > 0 {
+  claim if @schedule.passes.get(pass_number) is some(pass) and pass.is_lit() {
     every x: Int { is_on(result, x) == @wants(pass, bit, x, y) }
   }
 
@@ -153,9 +153,9 @@ internal fn Frame.plane(self, pass_number: Int, bit: Bit, y: Int) -> [u64] {
 
 // Returns the moment whose sprite positions a pass shows.
 fn sprite_tick(pass: Pass, motion: SpriteMotion) -> Ticks {
-  claim pass.unit == 0 or result == shown_tick(pass, motion)
+  claim not pass.is_lit() or result == shown_tick(pass, motion)
 
-  if motion is :between_colors and pass.unit > 0 { pass.middle() } else { 0 }
+  if motion is :between_colors and pass.is_lit() { pass.middle() } else { 0 }
 }
 
 // Returns the lines to draw, and each pass's line for each row. A dark pass has none.
@@ -164,7 +164,7 @@ fn plan_lines(staging: Staging) -> (List<Line>, List<List<Size>>) {
   proved require every each in staging.places { each.size == staging.scene.sprites.size }
   claim result.1.size == staging.passes.size
   claim every pass_number, pass in staging.passes {
-    pass.unit == 0 or has_lines(staging, result.0, pass_number, result.1[pass_number])
+    not pass.is_lit() or has_lines(staging, result.0, pass_number, result.1[pass_number])
   }
 
   Staging { passes, scene, places } = staging
@@ -176,7 +176,7 @@ fn plan_lines(staging: Staging) -> (List<Line>, List<List<Size>>) {
       invariant every p, other in passes {
         is_done = Int(other.window.color) < color_number
           or (other.window.color == color and p < pass_number)
-        if other.unit > 0 and is_done { has_lines(staging, lines, p, line_numbers[p]) }
+        if other.is_lit() and is_done { has_lines(staging, lines, p, line_numbers[p]) }
       }
 
       // `current` is right for the places of `previous`, so a row that's unchanged since then can
@@ -187,7 +187,7 @@ fn plan_lines(staging: Staging) -> (List<Line>, List<List<Size>>) {
           and has_lines(staging, lines, earlier, current)
       }
 
-      if pass.window.color != color or pass.unit == 0 { continue }
+      if pass.window.color != color or not pass.is_lit() { continue }
 
       stale = match previous {
         some(earlier) => changed_rows(scene, places[earlier], places[pass_number])

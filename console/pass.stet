@@ -19,6 +19,8 @@ pub data Flash { bit: Bit, start: Ticks, ticks: Ticks }
 // no flashes, and a unit of 0.
 pub data Pass { window: Window, unit: Ticks, flashes: List<Flash> }
 
+internal fn Pass.is_lit(self) -> Bool { not @flashes.is_empty() }
+
 // Returns the tick at which a white pixel has given half of this pass's light. Waits between
 // flashes don't count. For a dark pass, it's the start of the window.
 pub fn Pass.middle(self) -> Ticks {
@@ -62,7 +64,7 @@ pub fn lit_per_round(passes: [Pass], size: Size) -> List<Int> {
 }
 
 fn lit_in(passes: [Pass], color: Color) -> Int {
-  passes.count(pass => pass.window.color == color and pass.unit > 0)
+  passes.count(pass => pass.window.color == color and pass.is_lit())
 }
 
 // How long these flashes show one plane.

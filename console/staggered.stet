@@ -101,9 +101,7 @@ fn keeps_rules(
   }
 
   claim if result { has_binary_weights(passes, depth, unit) }
-  claim if result {
-    every i, pass in passes { plain[i].unit == 0 or pass.unit > 0 }
-  }
+  claim if result { lights_all_of(passes, plain) }
 
   claim if result {
     every bit: Bit {
@@ -115,7 +113,7 @@ fn keeps_rules(
 
   if passes.size != plain.size { return false }
   for i, pass in passes {
-    if pass.window != plain[i].window or (plain[i].unit > 0 and pass.unit == 0) { return false }
+    if pass.window != plain[i].window or (plain[i].is_lit() and not pass.is_lit()) { return false }
   }
 
   for bit in 0..level_bits {

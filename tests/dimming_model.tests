@@ -1,14 +1,16 @@
 // Works out slowly what a dimming has to give, from the rules alone.
 
 import colorwheel { Color, DimError, Pass, Schedule, Window }
-import ./measures { expect_gray_turns, expect_prompt_flashes, round_size, ticks_of, turn_size }
+import ./measures {
+  expect_gray_turns, expect_prompt_flashes, is_lit, round_size, ticks_of, turn_size,
+}
 
 // Whether each round can have a tick of the second plane, and one of the top plane for each window
 // that the plain schedule lights. The odd ticks go to the rounds that need the most.
 fn can_light_rounds(plain: Schedule, top_ticks: Int) -> Bool {
   rounds = plain.passes.chunks(round_size(plain.wheel)).list()
   needs = rounds.map(round => {
-    lit = round.filter(pass => pass.unit > 0)
+    lit = round.filter(is_lit)
     Color.all.map(color => lit.count(pass => pass.window.color == color)).max() else 0
   })
 
@@ -93,7 +95,7 @@ pub fn dim_and_check(given: Schedule, percent: Int) -> Schedule {
   expect_gray_turns(dim, size)
   if given.is_staggered {
     expect_gray_turns(dim, round_size(given.wheel))
-    for i, pass in plain.passes { expect pass.unit == 0 or dim.passes[i].unit > 0 }
+    for i, pass in plain.passes { expect not is_lit(pass) or is_lit(dim.passes[i]) }
 
     // Turns may trade places only if the second plane loses less than a tick in each round.
     original = Schedule.staggered(given.wheel, given.load_ticks)
@@ -107,7 +109,7 @@ pub fn dim_and_check(given: Schedule, percent: Int) -> Schedule {
   } else {
     units = dim.passes.map(pass => pass.unit)
     expect units == units[..size].repeat(units.size / size)
-    expect dim.passes.all(pass => pass.flashes.is_empty() or pass.flashes.size == dim.depth)
+    expect dim.passes.all(pass => not is_lit(pass) or pass.flashes.size == dim.depth)
     expect given != plain or is_shortened(dim.passes, given.passes)
     for i, pass in given.passes { expect units[i] <= pass.unit + 1 }
     if percent < 100 { expect_nearest_shares(dim, given, size) }

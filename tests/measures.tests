@@ -2,6 +2,8 @@
 
 import colorwheel { Color, Exposure, Pass, Schedule, Wheel }
 
+pub fn is_lit(pass: Pass) -> Bool { not pass.flashes.is_empty() }
+
 pub fn ticks_of(passes: [Pass], color: Color, bit: Int) -> Int {
   var ticks = 0
   for pass in passes {

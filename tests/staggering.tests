@@ -2,7 +2,7 @@
 
 import colorwheel { Color, NoTime, Schedule, Segment, Wheel }
 import random
-import ./measures { expect_gray_turns, expect_prompt_flashes, round_size, ticks_of }
+import ./measures { expect_gray_turns, expect_prompt_flashes, is_lit, round_size, ticks_of }
 import ./samples { demo_wheel, measured_wheel, odd_segments, segments_of, uneven_rounds, wheel_of }
 
 // Tries every rule of a staggered schedule, on a wheel that has these segments.
@@ -17,9 +17,7 @@ fn expect_rules(segments: [Segment], turns: Int, load_ticks: Int) {
   expect (staggered.wheel, staggered.load_ticks) == (wheel, load_ticks)
   expect staggered.passes.map(pass => pass.window) == wheel.windows
   expect (staggered.depth, staggered.unit) > (plain.depth, plain.unit) or staggered == plain
-  for i, pass in plain.passes {
-    expect pass.flashes.is_empty() or not staggered.passes[i].flashes.is_empty()
-  }
+  for i, pass in plain.passes { expect not is_lit(pass) or is_lit(staggered.passes[i]) }
 
   expect_prompt_flashes(staggered)
   expect_gray_turns(staggered, segments.size)
@@ -115,7 +113,7 @@ test "a wheel with two greens keeps eight planes, and lights both" {
   wheel = Wheel.new(segments_of([:red, :green, :blue, :green], 6244, 693), turns: 6)
   staggered = Schedule.staggered(wheel, 2000)
   expect (Schedule.new(wheel, 2000).depth, staggered.depth) == (3, 8)
-  expect staggered.passes.count(pass => not pass.flashes.is_empty()) == 24
+  expect staggered.passes.count(is_lit) == 24
 }
 
 test "no light is lost where there's no plane to gain" {
@@ -140,7 +138,7 @@ test "the demo's wheels keep eight planes and 80% of the frame, with any load up
 
 test "README.md's warnings about loads and staggering are true" {
   uneven = wheel_of([(:red, 5200), (:green, 2600), (:blue, 5200), (:green, 2000)], 350)
-  expect [285, 286].map(load => Schedule.new(uneven, load).passes[3].unit > 0) == [true, false]
+  expect [285, 286].map(load => is_lit(Schedule.new(uneven, load).passes[3])) == [true, false]
 
   rgb = Wheel.rgb(5200, 350)
   lit = [694, 693].map(load => 3 * Schedule.new(rgb, load).lit_ticks(255))

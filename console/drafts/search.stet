@@ -136,7 +136,7 @@ pub fn even_share(ticks: Int, round: Int, rounds: Int) -> Int {
 fn Planner.share_top(self, edit round: [Slot], plain: [Pass], color: Color, ticks: Int) -> Bool {
   var left = ticks, weight_left = 0
   for pass in plain {
-    if pass.window.color == color and pass.unit > 0 {
+    if pass.window.color == color and pass.is_lit() {
       left -= 1
       weight_left += pass.unit
     }
@@ -151,7 +151,7 @@ fn Planner.share_top(self, edit round: [Slot], plain: [Pass], color: Color, tick
   }
 
   for i, pass in plain {
-    if pass.window.color != color or pass.unit == 0 { continue }
+    if pass.window.color != color or not pass.is_lit() { continue }
     share = left * pass.unit / weight_left
     if 1 + share > round[i].room(@load_ticks) { return false }
     round[i].ticks[top_bit] = 1 + share

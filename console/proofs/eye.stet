@@ -56,7 +56,7 @@ spec fn total_ticks(glimpses: [Glimpse]) -> Int { glimpses.sum(glimpse => glimps
 
 spec fn are_of_lit_passes(frame: Frame, glimpses: [Glimpse]) -> Bool {
   every glimpse in glimpses {
-    frame.schedule.passes.get(glimpse.pass_number) is some(pass) and pass.unit > 0
+    frame.schedule.passes.get(glimpse.pass_number) is some(pass) and pass.is_lit()
   }
 }
 

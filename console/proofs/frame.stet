@@ -12,7 +12,7 @@ spec fn holds_scene(
   motion: SpriteMotion,
 ) -> Bool {
   line_numbers.size == schedule.passes.size and every p, pass in schedule.passes {
-    if pass.unit > 0 {
+    if pass.is_lit() {
       line_numbers[p].size == scene.background.height and every y, number in line_numbers[p] {
         line = line_in(words, number, line_words(scene.background.width))
         holds_row(line, scene, shown_tick(pass, motion), schedule, pass.window.color, y)
@@ -112,7 +112,7 @@ proof fn drawn_lines_hold_scene(
   require line_numbers.size == schedule.passes.size, staging.places.size == schedule.passes.size
   require every p, pass in schedule.passes {
     tick = shown_tick(pass, motion)
-    if pass.unit > 0 {
+    if pass.is_lit() {
       has_lines(staging, lines, p, line_numbers[p])
         and are_places_at(staging.scene, staging.places[p], tick, schedule.wheel.frame_ticks)
     }
@@ -121,7 +121,7 @@ proof fn drawn_lines_hold_scene(
   claim holds_scene(words, line_numbers, schedule, staging.scene, motion)
 
   prove every p, pass in schedule.passes {
-    if pass.unit > 0 {
+    if pass.is_lit() {
       every y, number in line_numbers[p] {
         line = line_in(words, number, staging.stride())
         holds_row(line, staging.scene, shown_tick(pass, motion), schedule, pass.window.color, y)
