@@ -116,7 +116,7 @@ fn Schedule.dim_staggered(self, unit: Ticks) -> Schedule? {
   }
 
   original = @original else panic("a staggered schedule has no draft")
-  passes = passes_at(original.value, @wheel, @load_ticks, @depth, unit)
+  passes = passes_at(original.value, @wheel, @load_ticks, unit)
   if not keeps_rules(passes, plain, turn_size, round_size, @depth, unit) {
     panic("dimming broke a rule of staggered schedules")
   }

@@ -4,7 +4,8 @@
 part plain, staggered, dimmed, proofs/plain, proofs/turns
 
 import ./color { Color }
-import ./drafts/search { Draft, Planner }
+import ./drafts/draft { Draft }
+import ./drafts/search { Planner }
 import ./drafts/shorten { shorten }
 import ./pass {
   Pass, has_time, is_binary, is_on_time, is_prompt, is_well_formed, lay_out, lit_per_round,
@@ -45,7 +46,7 @@ pub type Schedule {
   claim @is_staggered or @is_plain()
   claim @is_staggered == (@original is not none)
   claim if @original is some(draft) {
-    @passes == passes_at(draft.value, @wheel, @load_ticks, @depth, @unit)
+    @passes == passes_at(draft.value, @wheel, @load_ticks, @unit)
   }
 
   // Gray stays gray in each round of a staggered schedule, however it was made.

@@ -47,7 +47,7 @@ pub fn Schedule.staggered(take wheel: Wheel, load_ticks: Ticks) -> Schedule fail
     to_beat = if depth == plain.depth { plain.unit } else { 0 }
     draft = planner.brightest(depth, to_beat) else continue
     unit = draft.unit
-    passes = passes_at(draft, plain.wheel, load_ticks, depth, unit)
+    passes = passes_at(draft, plain.wheel, load_ticks, unit)
     if unit <= to_beat
         or not keeps_rules(passes, plain.passes, turn_size, round_size, depth, unit) {
       panic("the search broke a rule of staggered schedules")
@@ -73,19 +73,13 @@ pub fn Schedule.staggered(take wheel: Wheel, load_ticks: Ticks) -> Schedule fail
 }
 
 // Returns a draft's flashes at its own unit, or at a shorter one.
-fn passes_at(
-  draft: Draft,
-  wheel: Wheel,
-  load_ticks: Ticks,
-  depth: Depth,
-  unit: Ticks,
-) -> List<Pass> {
+fn passes_at(draft: Draft, wheel: Wheel, load_ticks: Ticks, unit: Ticks) -> List<Pass> {
   claim every pass in result {
     is_on_time(pass, load_ticks) and is_prompt(pass, load_ticks) and is_well_formed(pass)
   }
 
   if unit == draft.unit { return draft.slots.map(slot => slot.lay_out(load_ticks)) }
-  shorten(draft, wheel, depth, unit).map(slot => slot.lay_out(load_ticks))
+  shorten(draft, wheel, unit).map(slot => slot.lay_out(load_ticks))
 }
 
 fn keeps_rules(

@@ -6,21 +6,19 @@
 //   first    77777777..6666......5555......3.........
 //   second   77777777..6666......44..................
 //
-// This is a quick search and not a complete one. Its drafts aren't proved, since
-// `Schedule.staggered` checks them.
+// This is a quick search and not a complete one.
 
 import ../color { Color }
 import ../pass { Pass, lit_per_round }
 import ../planes { Bit, Depth, least_top_ticks, lowest_bit, second_bit, top_bit }
 import ../wheel { Ticks }
+import ./draft { Draft }
+import ./shares { even_share }
 import ./slot { Slot, red_ticks }
 import ./spacing { even_moves, is_evenly_spaced }
 
 // Each try at even spacing costs a whole draft. This many can start a plane in any of eight rounds.
 const spacing_tries = 8
-
-// `slots` has a slot for each of the wheel's windows.
-pub data Draft { unit: Ticks, slots: List<Slot> }
 
 // `plain` has the passes of the plain schedule, and `round_order` is the order in which rounds are
 // offered to the low planes.
@@ -48,31 +46,31 @@ pub fn Planner.brightest(self, depth: Depth, to_beat: Ticks) -> Draft? {
     if @draft(depth, middle) is some(brighter) { best = brighter } else { high = middle - 1 }
   }
 
-  @space_out(depth, best, lowest)
+  @space_out(best, lowest)
 }
 
 // Even spacing is worth a tick of the unit. If that isn't enough, it gives way.
-fn Planner.space_out(self, depth: Depth, take best: Draft, lowest: Int) -> Draft {
+fn Planner.space_out(self, take best: Draft, lowest: Int) -> Draft {
   claim result.unit == best.unit or lowest <= result.unit == best.unit - 1
 
-  if @spaced(depth, best) is some(spaced) { return spaced }
+  if @spaced(best) is some(spaced) { return spaced }
   if best.unit <= lowest { return best }
-  dimmer = @draft(depth, best.unit - 1) else return best
-  @spaced(depth, dimmer) else best
+  dimmer = @draft(best.depth, best.unit - 1) else return best
+  @spaced(dimmer) else best
 }
 
 // Returns a draft with this one's unit, in which the heaviest plane that sits out any rounds is
 // evenly spaced. Rounds differ, if only by the top planes' odd ticks, so their flashes can't just
 // trade places. They're offered in another order instead, and the planes are dealt out again.
-fn Planner.spaced(self, depth: Depth, given: Draft) -> Draft? {
-  var order = @round_order, shown = given.bunched_plane(depth, @round_size) else return given
+fn Planner.spaced(self, given: Draft) -> Draft? {
+  var order = @round_order, shown = @bunched_plane(given) else return given
   for shift in 0..spacing_tries {
     moves = even_moves(shown, shift)
     planner = Planner { ..self, round_order: order.map(round => moves[round]) }
-    draft = planner.draft(depth, given.unit) else continue
+    draft = planner.draft(given.depth, given.unit) else continue
 
     // The plane may now take a round more or less, and need spacing again.
-    shown = draft.bunched_plane(depth, @round_size) else return draft
+    shown = @bunched_plane(draft) else return draft
     order = planner.round_order
   }
 
@@ -80,9 +78,9 @@ fn Planner.spaced(self, depth: Depth, given: Draft) -> Draft? {
 }
 
 // Returns which rounds show the heaviest plane that sits out any, unless they're evenly spaced.
-fn Draft.bunched_plane(self, depth: Depth, round_size: Size) -> List<Bool>? {
-  for bit in reverse lowest_bit(depth)..second_bit {
-    shown = @slots.chunks(round_size).map(round => red_ticks(round, bit) > 0)
+fn Planner.bunched_plane(self, draft: Draft) -> List<Bool>? {
+  for bit in reverse lowest_bit(draft.depth)..second_bit {
+    shown = draft.slots.chunks(@round_size).map(round => red_ticks(round, bit) > 0)
     if shown.has(false) {
       return if is_evenly_spaced(shown) { none } else { shown }
     }
@@ -122,12 +120,7 @@ fn Planner.draft(self, depth: Depth, unit: Ticks) -> Draft? {
     if left > 0 { return none }
   }
 
-  Draft { unit, slots }
-}
-
-// Any two runs of equally many rounds get the same ticks, to within one.
-pub fn even_share(ticks: Int, round: Int, rounds: Int) -> Int {
-  ticks * (round + 1) / rounds - ticks * round / rounds
+  Draft { depth, unit, slots }
 }
 
 // Gives a tick of the top plane to each of a round's windows of this color that the plain schedule

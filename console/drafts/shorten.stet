@@ -1,16 +1,16 @@
 // Shortens a staggered schedule's flashes to a smaller unit. Flashes that fitted in a window still
 // do when they're shorter, so this needs no search.
-//
-// Nothing here is proved, since `Schedule.dimmed` checks the result.
 
 import ../color { Color }
 import ../planes { Bit, Depth, is_in_top_two, level_bits, lowest_bit, top_bit }
 import ../wheel { Ticks, Wheel }
-import ./search { Draft, even_share }
+import ./draft { Draft }
+import ./shares { even_share }
 import ./slot { Slot, red_ticks }
 
 // `unit` is at most the draft's, and is one that `Schedule.dimmed` allows.
-pub fn shorten(draft: Draft, wheel: Wheel, depth: Depth, unit: Ticks) -> List<Slot> {
+pub fn shorten(draft: Draft, wheel: Wheel, unit: Ticks) -> List<Slot> {
+  depth = draft.depth
   (turn_size, round_size) = (wheel.turn_size(), wheel.round_size())
   (turns, rounds) = (draft.slots.size / turn_size, draft.slots.size / round_size)
   sources = match_turns(top_two_ticks(depth, draft.unit, turns), top_two_ticks(depth, unit, turns))

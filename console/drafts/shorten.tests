@@ -8,7 +8,7 @@ fn ticks_at(schedule: Schedule, unit: Ticks, color: Color, bit: Bit) -> List<Int
     for flash in pass.flashes { slots[i].ticks[flash.bit] = flash.ticks }
   }
 
-  shorten(Draft { unit: schedule.unit, slots }, schedule.wheel, schedule.depth, unit)
+  shorten(Draft { depth: schedule.depth, unit: schedule.unit, slots }, schedule.wheel, unit)
     .filter(slot => slot.window.color == color)
     .map(slot => Int(slot.ticks[bit]))
 }

@@ -1,7 +1,7 @@
 // Spaces a plane evenly through the frame. `shown` says which rounds have it, and at least one
 // does.
 
-import ./search { even_share }
+import ./shares { even_share }
 
 // Whether the gaps between the plane's rounds, counting on into the next frame, differ by at most
 // one.
