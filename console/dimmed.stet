@@ -33,7 +33,7 @@ pub fn Schedule.dimmed(self, percent: Int) -> Schedule fails DimError {
   }
 
   claim if succeeds {
-    step = if @is_staggered { 1 } else { @turns() }
+    step = if @is_staggered { 1 } else { @cycles() }
     100 * (result.unit + step) > percent * @unit
   }
 
@@ -45,19 +45,19 @@ pub fn Schedule.dimmed(self, percent: Int) -> Schedule fails DimError {
   dimmer else fail :too_low(percent)
 }
 
-// Every turn gives the same light, so the unit is rounded down to a multiple of the turns.
+// Every cycle gives the same light, so the unit is rounded down to a multiple of the cycles.
 fn Schedule.dim_plain(self, longest: Ticks) -> Schedule? {
   proved require not @is_staggered, longest <= @unit
   claim (result is not none) == @can_dim_to(longest)
   claim if result is some(dimmer) {
-    longest - @turns() < dimmer.unit <= longest
+    longest - @cycles() < dimmer.unit <= longest
       and dimmer.has_source_of(self)
       and dimmer.is_prompt_and_even()
   }
 
-  turn_size = @wheel.turn_size()
-  turns = @passes.size / turn_size
-  unit = longest / turns * turns
+  cycle_size = @wheel.cycle_size()
+  cycles = @passes.size / cycle_size
+  unit = longest / cycles * cycles
   if unit == 0 { return none }
 
   rooms = measure(@wheel.windows, @load_ticks, @depth)
@@ -71,35 +71,40 @@ fn Schedule.dim_plain(self, longest: Ticks) -> Schedule? {
     }
   }
 
-  aims = aim_shares(@passes, rooms, turn_size, longest / turns)
+  aims = aim_shares(@passes, rooms, cycle_size, longest / cycles)
   passes = share_out(rooms, @load_ticks, @depth, unit, aims)
   proof plain_passes_have_weights(passes, @depth)
-  proof rooms_repeat(@wheel, rooms, @load_ticks, @depth, turn_size)
-  proof turns_are_equal(passes, rooms, turn_size, unit, longest / turns)
+  proof rooms_repeat(@wheel, rooms, @load_ticks, @depth, cycle_size)
+  proof turns_are_equal(passes, rooms, cycle_size, unit, longest / cycles)
 
   dimmer = Schedule { ..self, unit, passes }
-  proof all_turns_are_equal(dimmer, turn_size)
-  proof plain_turns_keep_pace(dimmer, turn_size)
-  proof all_turns_are_fair(dimmer, turn_size)
+  proof all_turns_are_equal(dimmer, cycle_size)
+  proof plain_turns_keep_pace(dimmer, cycle_size)
+  proof all_turns_are_fair(dimmer, cycle_size)
   dimmer
 }
 
 // Returns the unit that each window's share is rounded toward. That's the one that it had, so that
-// its flashes don't grow. But where a color has two windows in a turn, the first aims at the tick
+// its flashes don't grow. But where a color has two windows in a cycle, the first aims at the tick
 // nearest to its share, as far as that lengthens neither. The second is left the rest.
-fn aim_shares(passes: [Pass], rooms: [Room], turn_size: TurnSize, turn_unit: Ticks) -> List<Ticks> {
+fn aim_shares(
+  passes: [Pass],
+  rooms: [Room],
+  cycle_size: RepeatSize,
+  cycle_unit: Ticks,
+) -> List<Ticks> {
   claim result.size == passes.size and every i, aim in result { aim <= passes[i].unit }
 
-  var limits = passes[..turn_size].map(pass => Int(pass.unit))
-  places = List.filled_by(turn_size, place => place)
+  var limits = passes[..cycle_size].map(pass => Int(pass.unit))
+  places = List.filled_by(cycle_size, place => place)
   for color in Color.all {
     [first, second] = places.filter(place => rooms[place].window.color == color) else continue
     both = rooms[first].unit + rooms[second].unit
-    nearest = (turn_unit * rooms[first].unit + both / 2) / both
-    limits[first] = max(nearest, turn_unit - passes[second].unit)
+    nearest = (cycle_unit * rooms[first].unit + both / 2) / both
+    limits[first] = max(nearest, cycle_unit - passes[second].unit)
   }
 
-  List.filled_by(passes.size, i => min(passes[i].unit, limits[i % turn_size]))
+  List.filled_by(passes.size, i => min(passes[i].unit, limits[i % cycle_size]))
 }
 
 fn Schedule.dim_staggered(self, unit: Ticks) -> Schedule? {
@@ -109,7 +114,7 @@ fn Schedule.dim_staggered(self, unit: Ticks) -> Schedule? {
     dimmer.unit == unit and dimmer.has_source_of(self) and dimmer.is_prompt_and_even()
   }
 
-  (turn_size, round_size) = (@wheel.turn_size(), @wheel.round_size())
+  (cycle_size, round_size) = (@wheel.cycle_size(), @wheel.round_size())
   plain = @plain_passes()
   if unit << (@depth - 1) < fewest_top_ticks(lit_per_round(plain, round_size), @depth) {
     return none
@@ -117,12 +122,12 @@ fn Schedule.dim_staggered(self, unit: Ticks) -> Schedule? {
 
   original = @original else panic("a staggered schedule has no draft")
   passes = passes_at(original.value, @wheel, @load_ticks, unit)
-  if not keeps_rules(passes, plain, turn_size, round_size, @depth, unit) {
+  if not keeps_rules(passes, plain, cycle_size, round_size, @depth, unit) {
     panic("dimming broke a rule of staggered schedules")
   }
 
   dimmer = Schedule { ..self, unit, passes }
-  proof all_turns_are_fair(dimmer, turn_size)
+  proof all_turns_are_fair(dimmer, cycle_size)
   dimmer
 }
 
@@ -142,12 +147,11 @@ fn Schedule.plain_passes(self) -> List<Pass> {
   plain.passes
 }
 
-// How often the wheel repeats in a frame.
-spec fn Schedule.turns(self) -> Int { @passes.size / @wheel.turn_size() }
+spec fn Schedule.cycles(self) -> Int { @passes.size / @wheel.cycle_size() }
 
-// A plain schedule needs a tick a level in every turn.
+// A plain schedule needs a tick a level in every cycle.
 spec fn Schedule.can_dim_to(self, unit: Int) -> Bool {
-  if not @is_staggered { return unit >= @turns() }
+  if not @is_staggered { return unit >= @cycles() }
   lit = lit_per_round(@plain_passes(), @wheel.round_size())
   can_light(lit, @depth, unit * weight(@depth, level_bits - 1))
 }

@@ -12,7 +12,7 @@ import ./pass {
   longest_unit, ticks_of, valid_pass_has_time,
 }
 import ./planes { Bit, Depth, is_in_top_two, least_top_ticks, level_bits, lowest_bit }
-import ./wheel { Ticks, Wheel, Window, turns_are_made_of_shortest }
+import ./wheel { RepeatSize, Ticks, Wheel, Window, turns_are_made_of_cycles }
 
 // None of this color's segments leaves the time to load even one bitplane.
 pub data NoTime { color: Color }

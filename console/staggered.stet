@@ -2,8 +2,6 @@
 
 part of schedule
 
-type TurnSize = Size where it >= 1
-
 // Lets the low planes sit out some of the wheel's rounds, which saves their loads. It keeps as many
 // planes as it can find a way to, and then makes them as bright as it can find a way to. Where that
 // gains nothing, it's the plain schedule.
@@ -40,7 +38,7 @@ pub fn Schedule.staggered(take wheel: Wheel, load_ticks: Ticks) -> Schedule fail
     }
   }
 
-  (turn_size, round_size) = (wheel.turn_size(), wheel.round_size())
+  (cycle_size, round_size) = (wheel.cycle_size(), wheel.round_size())
   plain = Schedule.new(wheel, load_ticks)
   planner = Planner.new(plain.passes, load_ticks, round_size)
   for depth in reverse plain.depth..level_bits + 1 {
@@ -49,7 +47,7 @@ pub fn Schedule.staggered(take wheel: Wheel, load_ticks: Ticks) -> Schedule fail
     unit = draft.unit
     passes = passes_at(draft, plain.wheel, load_ticks, unit)
     if unit <= to_beat
-        or not keeps_rules(passes, plain.passes, turn_size, round_size, depth, unit) {
+        or not keeps_rules(passes, plain.passes, cycle_size, round_size, depth, unit) {
       panic("the search broke a rule of staggered schedules")
     }
 
@@ -63,12 +61,12 @@ pub fn Schedule.staggered(take wheel: Wheel, load_ticks: Ticks) -> Schedule fail
       original: Frozen.of(draft),
     }
 
-    proof all_turns_are_fair(staggered, turn_size)
+    proof all_turns_are_fair(staggered, cycle_size)
     return staggered
   }
 
-  proof plain_turns_keep_pace(plain, turn_size)
-  proof all_turns_are_fair(plain, turn_size)
+  proof plain_turns_keep_pace(plain, cycle_size)
+  proof all_turns_are_fair(plain, cycle_size)
   plain
 }
 
@@ -85,8 +83,8 @@ fn passes_at(draft: Draft, wheel: Wheel, load_ticks: Ticks, unit: Ticks) -> List
 fn keeps_rules(
   passes: [Pass],
   plain: [Pass],
-  turn_size: TurnSize,
-  round_size: TurnSize,
+  cycle_size: RepeatSize,
+  round_size: RepeatSize,
   depth: Depth,
   unit: Ticks,
 ) -> Bool {
@@ -99,7 +97,7 @@ fn keeps_rules(
 
   claim if result {
     every bit: Bit {
-      keeps_pace(passes, turn_size, bit, unit * weight(depth, bit))
+      keeps_pace(passes, cycle_size, bit, unit * weight(depth, bit))
     }
   }
 
@@ -113,7 +111,7 @@ fn keeps_rules(
   for bit in 0..level_bits {
     place = bit - lowest_bit(depth)
     ticks = if place < 0 { 0 } else { unit << place }
-    if not check_plane(passes, turn_size, bit, ticks) { return false }
+    if not check_plane(passes, cycle_size, bit, ticks) { return false }
     if not check_rounds(passes, round_size, bit, ticks) { return false }
   }
 
@@ -122,8 +120,8 @@ fn keeps_rules(
 
 // Returns whether the plane is shown for `ticks` in each color, and the colors are level after
 // every turn. One of the top two also has to keep pace with the turns, and be in all of them.
-fn check_plane(passes: [Pass], turn_size: TurnSize, bit: Bit, ticks: Int) -> Bool {
-  claim if result { keeps_pace(passes, turn_size, bit, ticks) }
+fn check_plane(passes: [Pass], cycle_size: RepeatSize, bit: Bit, ticks: Int) -> Bool {
+  claim if result { keeps_pace(passes, cycle_size, bit, ticks) }
   claim if result {
     every color: Color { plane_ticks(passes, color, bit) == ticks }
   }
@@ -133,23 +131,23 @@ fn check_plane(passes: [Pass], turn_size: TurnSize, bit: Bit, ticks: Int) -> Boo
   for i, pass in passes {
     invariant every color: Color { shown[Int(color)] == plane_ticks(passes[..i], color, bit) }
     invariant every count in 0..i + 1 {
-      if count % turn_size == 0 { is_level_after(passes, count, bit, ticks) }
+      if count % cycle_size == 0 { is_level_after(passes, count, bit, ticks) }
     }
 
     lit = pass.flashes.sum(flash => if flash.bit == bit { Int(flash.ticks) } else { 0 })
     shown[Int(pass.window.color)] += lit
-    if (i + 1) % turn_size == 0 {
+    if (i + 1) % cycle_size == 0 {
       due = if is_top { ticks * (i + 1) / passes.size } else { shown[0] }
       if shown != [due; 3] { return false }
     }
   }
 
-  shown == [ticks; 3] and not (is_top and 0 < ticks * turn_size < passes.size)
+  shown == [ticks; 3] and not (is_top and 0 < ticks * cycle_size < passes.size)
 }
 
 // Returns whether each round gives the plane the same ticks in all three colors, and if it's one of
 // the top two, its share of `ticks`.
-fn check_rounds(passes: [Pass], round_size: TurnSize, bit: Bit, ticks: Int) -> Bool {
+fn check_rounds(passes: [Pass], round_size: RepeatSize, bit: Bit, ticks: Int) -> Bool {
   claim if result {
     every start in 0..passes.size - round_size + 1 {
       start % round_size != 0 or is_fair(passes[start..start + round_size], bit, ticks, passes.size)

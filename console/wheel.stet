@@ -1,6 +1,6 @@
 // The filter wheel, which decides what color the light has at each tick of a frame.
 
-part proofs/wheel
+part repeats, proofs/wheel
 
 import ./color { Color }
 
@@ -135,70 +135,6 @@ proof fn repeats_in_order(segments: [Segment], turns: Int) {
   claim every i, segment in segments.repeat(turns) { segment == segments[i % segments.size] }
 
   if turns > 0 { repeats_in_order(segments, turns - 1) }
-}
-
-// Returns how many windows pass before they repeat. So a wheel whose segments repeat within a turn
-// counts as a shorter one that turns more often.
-internal fn Wheel.turn_size(self) -> Size {
-  claim @repeats_after(result)
-  claim every size in 1..result { not @repeats_after(size) }
-
-  count = @windows.size
-  for size in 1..count {
-    if count % size == 0
-        and (every i in size..count { are_alike(@windows[i], @windows[i - size]) }) {
-      return size
-    }
-  }
-
-  count
-}
-
-fn are_alike(a: Window, b: Window) -> Bool {
-  a.color == b.color
-    and a.end - a.start == b.end - b.start
-    and a.spoke_end - a.end == b.spoke_end - b.end
-}
-
-// Whether the frame is a whole number of turns that have the same `size` segments.
-pub spec fn Wheel.repeats_after(self, size: Int) -> Bool {
-  size >= 1 and @windows.size % size == 0 and every i in size..@windows.size {
-    is_passage_of(@windows[i], segment_of(@windows[i - size]))
-  }
-}
-
-spec fn segment_of(window: Window) -> Segment {
-  Segment {
-    color: window.color,
-    ticks: window.end - window.start,
-    spoke_ticks: window.spoke_end - window.end,
-  }
-}
-
-// Returns how many windows are in a round. That's the shortest repeat of the order of colors,
-// whatever the segments' lengths, so a turn is a whole number of rounds.
-internal fn Wheel.round_size(self) -> Size {
-  claim @has_rounds_of(result)
-
-  count = @windows.size
-  for size in 1..count {
-    if count % size == 0
-        and (every i in size..count { @windows[i].color == @windows[i - size].color }) {
-      return size
-    }
-  }
-
-  count
-}
-
-pub spec fn Wheel.has_rounds_of(self, size: Int) -> Bool {
-  @colors_repeat_after(size) and every less in 1..size { not @colors_repeat_after(less) }
-}
-
-spec fn Wheel.colors_repeat_after(self, size: Int) -> Bool {
-  size >= 1
-    and @windows.size % size == 0
-    and every i in size..@windows.size { @windows[i].color == @windows[i - size].color }
 }
 
 // Returns the filter that's in the light, or none during a spoke or outside the frame.

@@ -32,17 +32,17 @@ test "segments may be unequal, repeat a color, or have no spoke or no filter" {
   expect wheel.color_at(each(-1, 13)) is none
 }
 
-test "a turn ends where the segments begin to repeat" {
+test "a cycle ends where the segments begin to repeat" {
   rgb = Color.all.map(color => Segment { color, ticks: 4, spoke_ticks: 1 })
   turns = each(1, 2, 6)
-  expect Wheel.new(rgb, turns).turn_size() == 3
-  expect Wheel.new(rgb + rgb, turns).turn_size() == 3
-  expect Wheel.new(rgb + rgb[..1], turns).turn_size() == 4
+  expect Wheel.new(rgb, turns).cycle_size() == 3
+  expect Wheel.new(rgb + rgb, turns).cycle_size() == 3
+  expect Wheel.new(rgb + rgb[..1], turns).cycle_size() == 4
 
   // These repeat the colors, but not the lengths.
   for (ticks, spoke_ticks) in [(5, 1), (4, 0), (5, 0)] {
     odd = Segment { color: :blue, ticks, spoke_ticks }
-    expect Wheel.new(rgb + rgb[..2] + [odd], turns).turn_size() == 6
+    expect Wheel.new(rgb + rgb[..2] + [odd], turns).cycle_size() == 6
   }
 }
 

@@ -5,7 +5,7 @@ import colorwheel {
 }
 import random
 import ./dimming_model { dim_and_check }
-import ./measures { expect_gray_turns, round_ticks, ticks_of }
+import ./measures { expect_gray_in_each, round_ticks, ticks_of }
 import ./samples {
   gray, measured_wheel, odd_segments, segments_of, still_view, uneven_rounds, wheel_of,
 }
@@ -203,7 +203,7 @@ test "a wheel that's a tick from exact keeps its rounds gray at half the light" 
   schedule = Schedule.staggered(measured_wheel(2500, each(2499..=2501), 278, 1), 30)
   half = schedule.dimmed(50)
   expect (schedule.depth, schedule.unit, half.unit) == (8, 19, 9)
-  expect_gray_turns(half, 3)
+  expect_gray_in_each(half, 3)
 }
 
 test "slight dimming puts no odd tick in a round that lacked it" {

@@ -2,7 +2,7 @@
 
 import colorwheel { Color, DimError, Pass, Schedule, Window }
 import ./measures {
-  expect_gray_turns, expect_prompt_flashes, is_lit, round_size, ticks_of, turn_size,
+  cycle_size, expect_gray_in_each, expect_prompt_flashes, is_lit, round_size, ticks_of,
 }
 
 // Whether each round can have a tick of the second plane, and one of the top plane for each window
@@ -22,15 +22,15 @@ fn can_light_rounds(plain: Schedule, top_ticks: Int) -> Bool {
   top_ticks / 2 >= rounds.size
 }
 
-// Counts down to the longest unit that's within the percent and that the turns can share.
+// Counts down to the longest unit that's within the percent and that the cycles can share.
 fn expected_unit(given: Schedule, plain: Schedule, percent: Int) -> Int? {
-  turns = given.passes.size / turn_size(given.wheel)
+  cycles = given.passes.size / cycle_size(given.wheel)
   steps = (1 << given.depth) - 1
   for unit in reverse 1..given.lit_ticks(255) * percent / 100 / steps + 1 {
     is_allowed = if given.is_staggered {
       can_light_rounds(plain, unit << (given.depth - 1))
     } else {
-      unit % turns == 0
+      unit % cycles == 0
     }
 
     if is_allowed { return unit }
@@ -62,7 +62,7 @@ fn room_of(window: Window, load_ticks: Int, depth: Int) -> Int {
   unit
 }
 
-// Of the ways to share a turn's light between a color's two segments that lengthen neither, the
+// Of the ways to share a cycle's light between a color's two segments that lengthen neither, the
 // right one is the nearest to their exact shares. In a tie, it's the one that gives the first more.
 fn expect_nearest_shares(dim: Schedule, given: Schedule, size: Int) {
   for color in Color.all {
@@ -90,20 +90,20 @@ pub fn dim_and_check(given: Schedule, percent: Int) -> Schedule {
   expect dim.unit == unit and 100 * dim.lit_ticks(255) <= percent * given.lit_ticks(255)
   expect percent < 100 or dim == given
 
-  size = turn_size(given.wheel)
+  size = cycle_size(given.wheel)
   expect_prompt_flashes(dim)
-  expect_gray_turns(dim, size)
+  expect_gray_in_each(dim, size)
   if given.is_staggered {
-    expect_gray_turns(dim, round_size(given.wheel))
+    expect_gray_in_each(dim, round_size(given.wheel))
     for i, pass in plain.passes { expect not is_lit(pass) or is_lit(dim.passes[i]) }
 
-    // Turns may trade places only if the second plane loses less than a tick in each round.
+    // Cycles may trade places only if the second plane loses less than a tick in each round.
     original = Schedule.staggered(given.wheel, given.load_ticks)
     if (original.unit - unit) << (dim.depth - 2) >= dim.passes.size / round_size(given.wheel) {
       expect is_shortened(dim.passes, original.passes)
     } else {
-      for turn in dim.passes.chunks(size) {
-        expect original.passes.chunks(size).any(source => is_shortened(turn, source))
+      for cycle in dim.passes.chunks(size) {
+        expect original.passes.chunks(size).any(source => is_shortened(cycle, source))
       }
     }
   } else {

@@ -23,8 +23,8 @@ pub fn round_size(wheel: Wheel) -> Int {
   size
 }
 
-// The fewest segments after which the wheel repeats.
-pub fn turn_size(wheel: Wheel) -> Int {
+// The fewest segments after which the wheel repeats, lengths and all.
+pub fn cycle_size(wheel: Wheel) -> Int {
   shapes = wheel.windows.map(window => {
     (window.color, window.end - window.start, window.spoke_end - window.end)
   })
@@ -60,17 +60,18 @@ pub fn expect_prompt_flashes(schedule: Schedule) {
   }
 }
 
-pub fn expect_gray_turns(schedule: Schedule, turn_size: Int) {
+// `size` is that of a turn, a cycle or a round.
+pub fn expect_gray_in_each(schedule: Schedule, size: Int) {
   for bit in 0..8 {
-    turns = schedule.passes.chunks(turn_size).list()
-    red = turns.map(turn => ticks_of(turn, :red, bit))
-    expect turns.map(turn => ticks_of(turn, :green, bit)) == red
-    expect turns.map(turn => ticks_of(turn, :blue, bit)) == red
+    repeats = schedule.passes.chunks(size).list()
+    red = repeats.map(repeat => ticks_of(repeat, :red, bit))
+    expect repeats.map(repeat => ticks_of(repeat, :green, bit)) == red
+    expect repeats.map(repeat => ticks_of(repeat, :blue, bit)) == red
 
     is_kept = bit >= 8 - schedule.depth
     expect red.sum() == if is_kept { schedule.unit << (bit + schedule.depth - 8) } else { 0 }
     if is_kept and bit >= 6 {
-      least = red.min() else panic("no turns")
+      least = red.min() else panic("no repeats")
       expect least >= 1 and red.all(ticks => ticks <= least + 1)
     }
   }

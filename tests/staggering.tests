@@ -2,7 +2,7 @@
 
 import colorwheel { Color, NoTime, Schedule, Segment, Wheel }
 import random
-import ./measures { expect_gray_turns, expect_prompt_flashes, is_lit, round_size, ticks_of }
+import ./measures { expect_gray_in_each, expect_prompt_flashes, is_lit, round_size, ticks_of }
 import ./samples { demo_wheel, measured_wheel, odd_segments, segments_of, uneven_rounds, wheel_of }
 
 // Tries every rule of a staggered schedule, on a wheel that has these segments.
@@ -20,8 +20,8 @@ fn expect_rules(segments: [Segment], turns: Int, load_ticks: Int) {
   for i, pass in plain.passes { expect not is_lit(pass) or is_lit(staggered.passes[i]) }
 
   expect_prompt_flashes(staggered)
-  expect_gray_turns(staggered, segments.size)
-  if staggered.is_staggered { expect_gray_turns(staggered, round_size(wheel)) }
+  expect_gray_in_each(staggered, segments.size)
+  if staggered.is_staggered { expect_gray_in_each(staggered, round_size(wheel)) }
 }
 
 test "wheels whose rounds differ keep every rule" (seed: u32) {
@@ -93,7 +93,7 @@ test "a wheel that repeats within a turn is planned as a shorter one" {
 test "a fast wheel that's a tick from exact is staggered as well as the exact one" {
   schedule = Schedule.staggered(measured_wheel(8325, each(8325, 8326), 925, 3), 2000)
   expect (schedule.depth, schedule.unit) == (8, 152)
-  expect_gray_turns(schedule, 3)
+  expect_gray_in_each(schedule, 3)
 }
 
 test "a segment that the plain schedule leaves dark is lit, to keep its round gray" {
@@ -101,7 +101,7 @@ test "a segment that the plain schedule leaves dark is lit, to keep its round gr
   (plain, staggered) = (Schedule.new(wheel, 1001), Schedule.staggered(wheel, 1001))
   expect (plain.depth, plain.passes[4].unit, staggered.depth) == (3, 0, 3)
   expect staggered.unit > plain.unit
-  expect_gray_turns(staggered, 3)
+  expect_gray_in_each(staggered, 3)
 }
 
 test "a round that has no time for a color leaves the schedule plain" {

@@ -26,29 +26,29 @@ test "each plane is shortened in the turns that had it" {
 test "a short window keeps a tick of the top plane" {
   wheel =
     wheel_of([(:green, 30), (:green, 900), (:green, 0), (:red, 900), (:blue, 900)], spoke_ticks: 0)
-  var turn = wheel.windows.map(window => Slot { window, ticks: [window.end - window.start; 8] })
-  trim(edit turn, :green, 7, 4)
-  trim(edit turn, :green, 6, 4)
-  expect turn.map(slot => slot.ticks[7]) == [1, 3, 0, 900, 900]
-  expect turn.map(slot => slot.ticks[6]) == [0, 4, 0, 900, 900]
+  var round = wheel.windows.map(window => Slot { window, ticks: [window.end - window.start; 8] })
+  trim(edit round, :green, 7, 4)
+  trim(edit round, :green, 6, 4)
+  expect round.map(slot => slot.ticks[7]) == [1, 3, 0, 900, 900]
+  expect round.map(slot => slot.ticks[6]) == [0, 4, 0, 900, 900]
 }
 
-test "turns trade places only if one would need more than it had" {
-  expect match_turns([4, 5, 4, 5, 5], [4, 4, 4, 4, 5]) == [0, 1, 2, 3, 4]
-  expect match_turns([4, 5, 4, 5, 5], [4, 4, 5, 4, 5]) == [0, 2, 3, 1, 4]
+test "cycles trade places only if one would need more than it had" {
+  expect match_cycles([4, 5, 4, 5, 5], [4, 4, 4, 4, 5]) == [0, 1, 2, 3, 4]
+  expect match_cycles([4, 5, 4, 5, 5], [4, 4, 5, 4, 5]) == [0, 2, 3, 1, 4]
 }
 
-test "no turn needs more of either top plane than the one that it's made from had" {
-  (depth, turns) = (each(1..=4), each(1..=13))
-  for old_unit in 1..=3 * turns {
+test "no cycle needs more of either top plane than the one that it's made from had" {
+  (depth, cycles) = (each(1..=4), each(1..=13))
+  for old_unit in 1..=3 * cycles {
     for unit in 1..=old_unit {
       sources =
-        match_turns(top_two_ticks(depth, old_unit, turns), top_two_ticks(depth, unit, turns))
-      expect Set.of(sources).size == turns
-      for turn, source in sources {
+        match_cycles(top_two_ticks(depth, old_unit, cycles), top_two_ticks(depth, unit, cycles))
+      expect Set.of(sources).size == cycles
+      for cycle, source in sources {
         for place in max(depth - 2, 0)..depth {
-          expect even_share(unit << place, turn, turns)
-            <= even_share(old_unit << place, source, turns)
+          expect even_share(unit << place, cycle, cycles)
+            <= even_share(old_unit << place, source, cycles)
         }
       }
     }

@@ -1,12 +1,13 @@
-// Follows each plane's ticks from the totals after the shortest turns, to each turn of any size.
+// Follows each plane's ticks from the totals after each cycle, to each turn of any size.
 
 part of schedule
 
 // What `check_plane` finds out about the turns.
-spec fn keeps_pace(passes: [Pass], turn_size: TurnSize, bit: Bit, ticks: Int) -> Bool {
-  (is_low(bit) or not (0 < ticks * turn_size < passes.size)) and every count in 0..passes.size + 1 {
-    if count % turn_size == 0 { is_level_after(passes, count, bit, ticks) }
-  }
+spec fn keeps_pace(passes: [Pass], cycle_size: RepeatSize, bit: Bit, ticks: Int) -> Bool {
+  (is_low(bit) or not (0 < ticks * cycle_size < passes.size))
+    and every count in 0..passes.size + 1 {
+      if count % cycle_size == 0 { is_level_after(passes, count, bit, ticks) }
+    }
 }
 
 spec fn is_level_after(passes: [Pass], count: Int, bit: Bit, ticks: Int) -> Bool {
@@ -20,29 +21,29 @@ spec fn is_level_after(passes: [Pass], count: Int, bit: Bit, ticks: Int) -> Bool
   every color: Color { plane_ticks(passes[..count], color, bit) == due }
 }
 
-// Checking the wheel's shortest turns is enough, since any longer one is made of them.
-proof fn all_turns_are_fair(schedule: Schedule, shortest: TurnSize) {
+// Checking the wheel's cycles is enough, since any turn is made of them.
+proof fn all_turns_are_fair(schedule: Schedule, cycle_size: RepeatSize) {
   spec wheel = schedule.wheel
 
-  require wheel.repeats_after(shortest), every less in 1..shortest { not wheel.repeats_after(less) }
+  require wheel.has_cycles_of(cycle_size)
   require every bit: Bit {
-    keeps_pace(schedule.passes, shortest, bit, schedule.unit * weight(schedule.depth, bit))
+    keeps_pace(schedule.passes, cycle_size, bit, schedule.unit * weight(schedule.depth, bit))
   }
 
   claim every size in 1..wheel.windows.size + 1 {
     if wheel.repeats_after(size) { schedule.has_fair_turns(size) }
   } by {
-    turns_are_made_of_shortest(wheel, shortest, size)
-    turns_are_fair(schedule, shortest, size)
+    turns_are_made_of_cycles(wheel, cycle_size, size)
+    turns_are_fair(schedule, cycle_size, size)
   }
 }
 
-proof fn turns_are_fair(schedule: Schedule, shortest: TurnSize, size: Int) {
+proof fn turns_are_fair(schedule: Schedule, cycle_size: RepeatSize, size: Int) {
   spec passes = schedule.passes
 
-  require size >= 1, size % shortest == 0
+  require size >= 1, size % cycle_size == 0
   require every bit: Bit {
-    keeps_pace(passes, shortest, bit, schedule.unit * weight(schedule.depth, bit))
+    keeps_pace(passes, cycle_size, bit, schedule.unit * weight(schedule.depth, bit))
   }
 
   claim schedule.has_fair_turns(size)
@@ -59,7 +60,7 @@ proof fn turns_are_fair(schedule: Schedule, shortest: TurnSize, size: Int) {
       }
     }
   } by {
-    prove start % shortest == 0 and (start + size) % shortest == 0
+    prove start % cycle_size == 0 and (start + size) % cycle_size == 0
     turn_is_fair(passes, start, size, bit, schedule.unit * weight(schedule.depth, bit))
   }
 }
@@ -145,16 +146,16 @@ proof fn turns_are_equal(passes: [Pass], rooms: [Room], size: Int, unit: Int, tu
   }
 }
 
-proof fn all_turns_are_equal(schedule: Schedule, shortest: TurnSize) {
+proof fn all_turns_are_equal(schedule: Schedule, cycle_size: RepeatSize) {
   spec wheel = schedule.wheel
 
-  require wheel.repeats_after(shortest), every less in 1..shortest { not wheel.repeats_after(less) }
-  require has_equal_turns(schedule.passes, shortest, schedule.unit)
+  require wheel.has_cycles_of(cycle_size)
+  require has_equal_turns(schedule.passes, cycle_size, schedule.unit)
 
   claim every size in 1..wheel.windows.size + 1 {
     if wheel.repeats_after(size) { has_equal_turns(schedule.passes, size, schedule.unit) }
   } by {
-    turns_are_made_of_shortest(wheel, shortest, size)
+    turns_are_made_of_cycles(wheel, cycle_size, size)
   }
 }
 

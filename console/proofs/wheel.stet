@@ -1,4 +1,4 @@
-// Shows that each of a wheel's turns is a whole number of its shortest ones.
+// Shows that each of a wheel's turns is a whole number of cycles.
 
 part of wheel
 
@@ -12,15 +12,14 @@ spec fn Wheel.is_same_after(self, step: Int) -> Bool {
   every place: Int { place < 0 or @segment_at(place + step) == @segment_at(place) }
 }
 
-pub proof fn turns_are_made_of_shortest(wheel: Wheel, shortest: Int, size: Int) {
-  require wheel.repeats_after(shortest), wheel.repeats_after(size)
-  require every less in 1..shortest { not wheel.repeats_after(less) }
-  claim size % shortest == 0
+pub proof fn turns_are_made_of_cycles(wheel: Wheel, cycle_size: Int, size: Int) {
+  require wheel.has_cycles_of(cycle_size), wheel.repeats_after(size)
+  claim size % cycle_size == 0
 
-  // Either turn is a step after which the wheel looks the same.
-  repeats_forever(wheel, shortest)
+  // Each of them is a step after which the wheel looks the same.
+  repeats_forever(wheel, cycle_size)
   repeats_forever(wheel, size)
-  step_is_multiple(wheel, shortest, size)
+  step_is_multiple(wheel, cycle_size, size)
 }
 
 proof fn repeats_forever(wheel: Wheel, size: Int) {
@@ -43,21 +42,21 @@ proof fn is_as_in_first_turn(wheel: Wheel, size: Int, i: Int) {
 }
 
 // This is Euclid's algorithm. What a step leaves over of the frame is a shorter step.
-proof fn step_is_multiple(wheel: Wheel, shortest: Int, step: Int) {
-  require shortest >= 1, step >= 0, wheel.is_same_after(shortest), wheel.is_same_after(step)
-  require every less in 1..shortest { not wheel.repeats_after(less) }
+proof fn step_is_multiple(wheel: Wheel, cycle_size: Int, step: Int) {
+  require cycle_size >= 1, step >= 0, wheel.is_same_after(cycle_size), wheel.is_same_after(step)
+  require every less in 1..cycle_size { not wheel.repeats_after(less) }
   decreases step
-  claim step % shortest == 0
+  claim step % cycle_size == 0
 
   count = wheel.windows.size
-  if step >= shortest {
-    remainder_is_a_step(wheel, step, shortest)
-    step_is_multiple(wheel, shortest, step % shortest)
+  if step >= cycle_size {
+    remainder_is_a_step(wheel, step, cycle_size)
+    step_is_multiple(wheel, cycle_size, step % cycle_size)
   } else if step > 0 {
-    // A shorter step would have to divide the frame, and then it would be a shorter turn.
+    // A shorter step would have to divide the frame, and then it would be a shorter cycle.
     prove wheel.is_same_after(count)
     remainder_is_a_step(wheel, count, step)
-    step_is_multiple(wheel, shortest, count % step)
+    step_is_multiple(wheel, cycle_size, count % step)
     prove every i in step..count { wheel.segment_at(i) == wheel.segment_at(i - step) }
     prove wheel.repeats_after(step)
   }
