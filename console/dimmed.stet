@@ -79,8 +79,7 @@ fn Schedule.dim_plain(self, longest: Ticks) -> Schedule? {
 
   dimmer = Schedule { ..self, unit, passes }
   proof all_turns_are_equal(dimmer, cycle_size)
-  proof plain_turns_keep_pace(dimmer, cycle_size)
-  proof all_turns_are_fair(dimmer, cycle_size)
+  proof equal_turns_are_fair(dimmer)
   dimmer
 }
 
@@ -114,21 +113,17 @@ fn Schedule.dim_staggered(self, unit: Ticks) -> Schedule? {
     dimmer.unit == unit and dimmer.has_source_of(self) and dimmer.is_prompt_and_even()
   }
 
-  (cycle_size, round_size) = (@wheel.cycle_size(), @wheel.round_size())
   plain = @plain_passes()
-  if unit << (@depth - 1) < fewest_top_ticks(lit_per_round(plain, round_size), @depth) {
-    return none
-  }
+  lit = lit_per_round(plain, @wheel.round_size())
+  if unit << (@depth - 1) < fewest_top_ticks(lit, @depth) { return none }
 
   original = @original else panic("a staggered schedule has no draft")
   passes = passes_at(original.value, @wheel, @load_ticks, unit)
-  if not keeps_rules(passes, plain, cycle_size, round_size, @depth, unit) {
+  if not keeps_rules(passes, plain, @wheel, @depth, unit) {
     panic("dimming broke a rule of staggered schedules")
   }
 
-  dimmer = Schedule { ..self, unit, passes }
-  proof all_turns_are_fair(dimmer, cycle_size)
-  dimmer
+  Schedule { ..self, unit, passes }
 }
 
 // `lit` has the most windows that one color has to light in each round.

@@ -1,7 +1,7 @@
 // A whole frame's flashes, and the rules that every schedule keeps. Its parts make the plain one,
 // the staggered one, and a dimmed one of either kind.
 
-part plain, staggered, dimmed, proofs/plain, proofs/turns
+part plain, staggered, dimmed, check, proofs/plain, proofs/turns
 
 import ./color { Color }
 import ./drafts/draft { Draft }
@@ -50,9 +50,7 @@ pub type Schedule {
   }
 
   // Gray stays gray in each round of a staggered schedule, however it was made.
-  claim not @is_staggered or every size in 1..@passes.size + 1 {
-    if @wheel.has_rounds_of(size) { @has_fair_turns(size) }
-  }
+  claim not @is_staggered or rounds_are_fair(@passes, @wheel, @depth, @unit)
 
 Schedule is Equal
 

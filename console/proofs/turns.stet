@@ -2,7 +2,7 @@
 
 part of schedule
 
-// What `check_plane` finds out about the turns.
+// What `check_cycles` finds out.
 spec fn keeps_pace(passes: [Pass], cycle_size: RepeatSize, bit: Bit, ticks: Int) -> Bool {
   (is_low(bit) or not (0 < ticks * cycle_size < passes.size))
     and every count in 0..passes.size + 1 {
@@ -22,46 +22,51 @@ spec fn is_level_after(passes: [Pass], count: Int, bit: Bit, ticks: Int) -> Bool
 }
 
 // Checking the wheel's cycles is enough, since any turn is made of them.
-proof fn all_turns_are_fair(schedule: Schedule, cycle_size: RepeatSize) {
-  spec wheel = schedule.wheel
-
+proof fn fair_cycles_make_fair_turns(
+  passes: [Pass],
+  wheel: Wheel,
+  depth: Depth,
+  unit: Ticks,
+  cycle_size: RepeatSize,
+) {
   require wheel.has_cycles_of(cycle_size)
   require every bit: Bit {
-    keeps_pace(schedule.passes, cycle_size, bit, schedule.unit * weight(schedule.depth, bit))
+    keeps_pace(passes, cycle_size, bit, unit * weight(depth, bit))
   }
 
-  claim every size in 1..wheel.windows.size + 1 {
-    if wheel.repeats_after(size) { schedule.has_fair_turns(size) }
+  claim turns_are_fair(passes, wheel, depth, unit)
+
+  prove every size in 1..wheel.windows.size + 1 {
+    if wheel.repeats_after(size) { are_fair(passes, size, depth, unit) }
   } by {
     turns_are_made_of_cycles(wheel, cycle_size, size)
-    turns_are_fair(schedule, cycle_size, size)
+    runs_of_cycles_are_fair(passes, depth, unit, cycle_size, size)
   }
 }
 
-proof fn turns_are_fair(schedule: Schedule, cycle_size: RepeatSize, size: Int) {
-  spec passes = schedule.passes
-
+proof fn runs_of_cycles_are_fair(
+  passes: [Pass],
+  depth: Depth,
+  unit: Ticks,
+  cycle_size: RepeatSize,
+  size: Int,
+) {
   require size >= 1, size % cycle_size == 0
   require every bit: Bit {
-    keeps_pace(passes, cycle_size, bit, schedule.unit * weight(schedule.depth, bit))
+    keeps_pace(passes, cycle_size, bit, unit * weight(depth, bit))
   }
 
-  claim schedule.has_fair_turns(size)
+  claim are_fair(passes, size, depth, unit)
 
   prove every start in 0..passes.size - size + 1 {
     every bit: Bit {
       if start % size == 0 {
-        is_fair(
-          passes[start..start + size],
-          bit,
-          schedule.unit * weight(schedule.depth, bit),
-          passes.size,
-        )
+        is_fair(passes[start..start + size], bit, unit * weight(depth, bit), passes.size)
       }
     }
   } by {
     prove start % cycle_size == 0 and (start + size) % cycle_size == 0
-    turn_is_fair(passes, start, size, bit, schedule.unit * weight(schedule.depth, bit))
+    turn_is_fair(passes, start, size, bit, unit * weight(depth, bit))
   }
 }
 
@@ -213,5 +218,22 @@ pub proof fn plain_turns_are_fair(schedule: Schedule, size: Int) {
   claim schedule.has_fair_turns(size)
 
   plain_turns_keep_pace(schedule, size)
-  turns_are_fair(schedule, size, size)
+  runs_of_cycles_are_fair(schedule.passes, schedule.depth, schedule.unit, size, size)
+}
+
+proof fn equal_turns_are_fair(schedule: Schedule) {
+  spec wheel = schedule.wheel
+
+  require schedule.is_plain()
+  require every size in 1..wheel.windows.size + 1 {
+    if wheel.repeats_after(size) { has_equal_turns(schedule.passes, size, schedule.unit) }
+  }
+
+  claim turns_are_fair(schedule.passes, wheel, schedule.depth, schedule.unit)
+
+  prove every size in 1..wheel.windows.size + 1 {
+    if wheel.repeats_after(size) { schedule.has_fair_turns(size) }
+  } by {
+    plain_turns_are_fair(schedule, size)
+  }
 }

@@ -1,4 +1,3 @@
-import ./drafts/slot { Slot }
 import ./wheel { Segment, max_frame_ticks }
 
 type Turns = Int where 1 <= it <= 12
@@ -74,47 +73,4 @@ test "the longest frames don't overflow" {
   expect Schedule.new(wheel, 0).unit == quarter / 255
   expect Schedule.new(wheel, quarter).unit == quarter
   expect Schedule.new(wheel, max_frame_ticks) fails NoTime { .. }
-}
-
-test "the check on staggered schedules refuses each kind of wrong answer" {
-  windows = Wheel.rgb(40, 0, turns: 2).windows
-  plain = Schedule.new(Wheel.rgb(40, 0, turns: 2), 0).passes
-
-  // These are each window's ticks for bits 7, 6 and 5.
-  (first, second, is_right) = each(
-    ([[4, 2, 2]; 3], [[4, 2, 0]; 3], true),
-    ([[4, 2, 2]; 3], [[4, 2, 1]; 3], false),  // A plane has too much light.
-    ([[4, 2, 2], [4, 2, 2], [4, 2, 0]], [[4, 2, 0], [4, 2, 0], [4, 2, 2]], false),  // Blue is late.
-    ([[5, 2, 2]; 3], [[3, 2, 0]; 3], false),  // The top plane is uneven.
-    ([[4, 4, 2]; 3], [[4, 0, 0]; 3], false),  // The second plane sits out a turn.
-  )
-
-  passes = List.filled_by(6, i => {
-    [top, next, last] = [first, second][i / 3][i % 3]
-    Slot { window: windows[i], ticks: [0, 0, 0, 0, 0, last, next, top] }.lay_out(0)
-  })
-
-  expect keeps_rules(passes, plain, 3, 3, 3, 2) == is_right
-
-  // The same goes for the two rounds of one turn.
-  expect keeps_rules(passes, plain, 6, 3, 3, 2) == is_right
-}
-
-test "the check refuses a lit segment that goes dark, and a top plane that misses a turn" {
-  wheel = Wheel.new([Color.red, :green, :blue, :green].map(color => segment(color, 255)), turns: 2)
-  plain = Schedule.new(wheel, 0).passes
-
-  // These are the unit, and each window's ticks for bits 7 and 6.
-  (unit, top, next, is_right) = each(
-    (2, [2, 1, 2, 1, 2, 1, 2, 1], [1, 1, 1, 0, 1, 0, 1, 1], true),
-    (2, [2, 2, 2, 0, 2, 1, 2, 1], [1, 1, 1, 0, 1, 0, 1, 1], false),  // A green goes dark.
-    (1, [1, 1, 1, 0, 1, 1, 1, 0], [0, 0, 0, 0, 1, 0, 1, 1], false),  // So does bit 6, for a turn.
-  )
-
-  passes = List.filled_by(8, i => {
-    Slot { window: wheel.windows[i], ticks: [0, 0, 0, 0, 0, 0, next[i], top[i]] }.lay_out(0)
-  })
-
-  expect keeps_rules(passes, plain, each(4, 8), 4, 2, unit) == is_right
-  expect check_plane(passes, 4, 6, unit) == (unit == 2)
 }
