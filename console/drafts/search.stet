@@ -11,26 +11,53 @@
 import ../color { Color }
 import ../pass { Pass, lit_per_round }
 import ../planes { Bit, Depth, least_top_ticks, lowest_bit, second_bit, top_bit }
-import ../wheel { Ticks }
+import ../wheel { RepeatSize, Ticks, Window }
 import ./draft { Draft }
-import ./shares { even_share }
+import ./shares { divide, even_share }
 import ./slot { Slot, red_ticks }
 import ./spacing { even_moves, is_evenly_spaced }
 
 // Each try at even spacing costs a whole draft. This many can start a plane in any of eight rounds.
 const spacing_tries = 8
 
-// `plain` has the passes of the plain schedule, and `round_order` is the order in which rounds are
-// offered to the low planes.
-pub type Planner { plain: [Pass], load_ticks: Ticks, round_size: Size, round_order: List<Int> }
+// `plain` has the passes of the plain schedule. `top_weights` has each window's part in its color's
+// top plane, and `round_order` is the order in which rounds are offered to the low planes.
+pub type Planner {
+  plain: [Pass],
+  load_ticks: Ticks,
+  round_size: RepeatSize,
+  top_weights: Frozen<List<Ticks>>,
+  round_order: List<Int>,
+}
 
-pub fn Planner.new(plain: [Pass], load_ticks: Ticks, round_size: Size) -> Planner {
+pub fn Planner.new(plain: [Pass], load_ticks: Ticks, round_size: RepeatSize) -> Planner {
   // Most runs of this order are scattered through the frame, as in 0, 4, 2, 6, 1, 5, 3, 7. So a
   // plane that takes several rounds seldom bunches in one part of it.
   var round_order = List.filled_by(plain.size / round_size, round => round)
   round_order.sort_by_int(round => u32(round).reverse_bits())
-  Planner { plain, load_ticks, round_size, round_order }
+  top_weights = Frozen.of(weigh_windows(plain, load_ticks, round_size))
+  Planner { plain, load_ticks, round_size, top_weights, round_order }
 }
+
+// A color's windows share a round's top plane as they share the plain schedule's light. If it has
+// none in that round, the roomiest takes it all.
+fn weigh_windows(plain: [Pass], load_ticks: Ticks, round_size: RepeatSize) -> List<Ticks> {
+  var weights = plain.map(pass => pass.unit)
+  for number in 0..plain.size / round_size {
+    round = plain.chunk(number, round_size)
+    for color in Color.all {
+      if round.any(pass => pass.window.color == color and pass.is_lit()) { continue }
+      roomiest = round.find_max_by(
+        pass => (pass.window.color == color, empty_room(pass.window, load_ticks))
+      ) else panic("a round has no windows")
+      weights[number * round_size + roomiest] = 1
+    }
+  }
+
+  weights
+}
+
+fn empty_room(window: Window, load_ticks: Ticks) -> Int { Slot { window }.room(load_ticks) }
 
 // Returns a draft of `depth` planes, with as long a unit above `to_beat` as it can find, less any
 // tick that even spacing costs.
@@ -95,13 +122,8 @@ fn Planner.draft(self, depth: Depth, unit: Ticks) -> Draft? {
   top_ticks = unit << (depth - 1)
   for round in 0..rounds {
     edit here = slots.chunk(round, @round_size)
-    plain = @plain.chunk(round, @round_size)
-    for color in Color.all {
-      if not @share_top(edit here, plain, color, even_share(top_ticks, round, rounds)) {
-        return none
-      }
-    }
-
+    weights = @top_weights.value.chunk(round, @round_size)
+    if not @share_top(edit here, weights, even_share(top_ticks, round, rounds)) { return none }
     if depth == 1 { continue }
     ticks = even_share(top_ticks / 2, round, rounds)
     if @pour(edit here, second_bit, ticks) < ticks { return none }
@@ -123,36 +145,16 @@ fn Planner.draft(self, depth: Depth, unit: Ticks) -> Draft? {
   Draft { depth, unit, slots }
 }
 
-// Gives a tick of the top plane to each of a round's windows of this color that the plain schedule
-// lights, and divides the rest as that divides its light. If it lights none, the roomiest takes it
-// all. Returns whether they had the room.
-fn Planner.share_top(self, edit round: [Slot], plain: [Pass], color: Color, ticks: Int) -> Bool {
-  var left = ticks, weight_left = 0
-  for pass in plain {
-    if pass.window.color == color and pass.is_lit() {
-      left -= 1
-      weight_left += pass.unit
-    }
+// Shares a round's `ticks` of the top plane among each color's windows, by their `weights`, with at
+// least a tick for each that has any. Returns whether they had the room.
+fn Planner.share_top(self, edit round: [Slot], weights: [Ticks], ticks: Int) -> Bool {
+  for color in Color.all {
+    divide(edit round, top_bit, ticks, kept: 1, weight_of: (i, slot) => {
+      if slot.window.color == color and weights[i] > 0 { weights[i] } else { none }
+    })
   }
 
-  if weight_left == 0 {
-    rooms = round.map(slot => if slot.window.color == color { slot.room(@load_ticks) } else { 0 })
-    roomiest = rooms.find_max_by(room => room) else panic("a round has no windows")
-    if ticks > rooms[roomiest] { return false }
-    round[roomiest].ticks[top_bit] = ticks
-    return true
-  }
-
-  for i, pass in plain {
-    if pass.window.color != color or not pass.is_lit() { continue }
-    share = left * pass.unit / weight_left
-    if 1 + share > round[i].room(@load_ticks) { return false }
-    round[i].ticks[top_bit] = 1 + share
-    left -= share
-    weight_left -= pass.unit
-  }
-
-  true
+  round.all(slot => slot.ticks[top_bit] <= empty_room(slot.window, @load_ticks))
 }
 
 // Adds as much of `wanted` as all three colors have room for in this round, and returns how much.

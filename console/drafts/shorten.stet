@@ -5,7 +5,7 @@ import ../color { Color }
 import ../planes { Bit, Depth, is_in_top_two, level_bits, lowest_bit, top_bit }
 import ../wheel { Ticks, Wheel }
 import ./draft { Draft }
-import ./shares { even_share }
+import ./shares { divide, even_share }
 import ./slot { Slot, red_ticks }
 
 // `unit` is at most the draft's, and is one that `Schedule.dimmed` allows.
@@ -92,20 +92,7 @@ fn match_cycles(had: [Int], needs: [Int]) -> List<Int> {
 // The top plane keeps a tick wherever it is, so that those windows stay lit.
 fn trim(edit round: [Slot], color: Color, bit: Bit, ticks: Int) {
   kept = if bit == top_bit { 1 } else { 0 }
-  var left = ticks, weight_left = 0
-  for slot in round {
-    if slot.window.color == color and slot.ticks[bit] > 0 {
-      left -= kept
-      weight_left += slot.ticks[bit] - kept
-    }
-  }
-
-  for edit slot in round {
-    weight = slot.ticks[bit] - kept
-    if slot.window.color != color or weight <= 0 { continue }
-    share = left * weight / weight_left
-    slot.ticks[bit] = kept + share
-    left -= share
-    weight_left -= weight
-  }
+  divide(edit round, bit, ticks, kept, (_, slot) => {
+    if slot.window.color == color and slot.ticks[bit] > 0 { slot.ticks[bit] - kept } else { none }
+  })
 }
