@@ -68,5 +68,5 @@ fn passes_at(draft: Draft, wheel: Wheel, load_ticks: Ticks, unit: Ticks) -> List
   }
 
   if unit == draft.unit { return draft.slots.map(slot => slot.lay_out(load_ticks)) }
-  shorten(draft, wheel, unit).map(slot => slot.lay_out(load_ticks))
+  shorten(draft, wheel, unit).slots.map(slot => slot.lay_out(load_ticks))
 }

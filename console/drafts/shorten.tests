@@ -8,7 +8,7 @@ fn ticks_at(schedule: Schedule, unit: Ticks, color: Color, bit: Bit) -> List<Int
     for flash in pass.flashes { slots[i].ticks[flash.bit] = flash.ticks }
   }
 
-  shorten(Draft { depth: schedule.depth, unit: schedule.unit, slots }, schedule.wheel, unit)
+  shorten(Draft { depth: schedule.depth, unit: schedule.unit, slots }, schedule.wheel, unit).slots
     .filter(slot => slot.window.color == color)
     .map(slot => Int(slot.ticks[bit]))
 }
@@ -27,10 +27,10 @@ test "a short window keeps a tick of the top plane" {
   wheel =
     wheel_of([(:green, 30), (:green, 900), (:green, 0), (:red, 900), (:blue, 900)], spoke_ticks: 0)
   var round = wheel.windows.map(window => Slot { window, ticks: [window.end - window.start; 8] })
-  trim(edit round, :green, 7, 4)
-  trim(edit round, :green, 6, 4)
-  expect round.map(slot => slot.ticks[7]) == [1, 3, 0, 900, 900]
-  expect round.map(slot => slot.ticks[6]) == [0, 4, 0, 900, 900]
+  trim(edit round, 7, 4)
+  trim(edit round, 6, 4)
+  expect round.map(slot => slot.ticks[7]) == [1, 3, 0, 4, 4]
+  expect round.map(slot => slot.ticks[6]) == [0, 4, 0, 4, 4]
 }
 
 test "cycles trade places only if one would need more than it had" {
@@ -53,4 +53,21 @@ test "no cycle needs more of either top plane than the one that it's made from h
       }
     }
   }
+}
+
+test "an odd tick goes to a round that needs it, then to one that had it, and otherwise stays" {
+  windows = wheel_of([(:red, 9), (:green, 9), (:green, 9), (:green, 9), (:blue, 9)], 0).windows
+
+  // These are a round's ticks of the top plane, window by window.
+  (crowded, long, short) = ([3, 1, 1, 1, 3], [3, 3, 0, 0, 3], [2, 2, 0, 0, 2])
+  (rounds, placed) =
+    each(([long, crowded], [2, 3]), ([short, long], [2, 3]), ([long, long], [3, 2]))
+
+  cycle = List.filled_by(10, i => {
+    Slot { window: windows[i % 5], ticks: [rounds[i / 5][i % 5]; 8] }
+  })
+
+  var shares = [3, 2]
+  place_odd_ticks(edit shares, cycle, top_bit)
+  expect shares == placed
 }
