@@ -72,7 +72,7 @@ fn Schedule.dim_plain(self, longest: Ticks) -> Schedule? {
   }
 
   aims = aim_shares(@passes, rooms, cycle_size, longest / cycles)
-  passes = share_out(rooms, @load_ticks, @depth, unit, aims)
+  passes = share_out(rooms, @load_ticks, @depth, unit, :toward(aims))
   proof plain_passes_have_weights(passes, @depth)
   proof rooms_repeat(@wheel, rooms, @load_ticks, @depth, cycle_size)
   proof turns_are_equal(passes, rooms, cycle_size, unit, longest / cycles)
@@ -84,8 +84,8 @@ fn Schedule.dim_plain(self, longest: Ticks) -> Schedule? {
 }
 
 // Returns the unit that each window's share is rounded toward. That's the one that it had, so that
-// its flashes don't grow. But where a color has two windows in a cycle, the first aims at the tick
-// nearest to its share, as far as that lengthens neither. The second is left the rest.
+// its flashes don't grow. But where a color has two windows in a cycle, they aim at their
+// `nearest_shares` of `cycle_unit`.
 fn aim_shares(
   passes: [Pass],
   rooms: [Room],
@@ -94,16 +94,32 @@ fn aim_shares(
 ) -> List<Ticks> {
   claim result.size == passes.size and every i, aim in result { aim <= passes[i].unit }
 
-  var limits = passes[..cycle_size].map(pass => Int(pass.unit))
+  var aims = passes.map(pass => pass.unit)
   places = List.filled_by(cycle_size, place => place)
   for color in Color.all {
     [first, second] = places.filter(place => rooms[place].window.color == color) else continue
-    both = rooms[first].unit + rooms[second].unit
-    nearest = (cycle_unit * rooms[first].unit + both / 2) / both
-    limits[first] = max(nearest, cycle_unit - passes[second].unit)
+    pair_rooms = (rooms[first].unit, rooms[second].unit)
+    for start in 0..passes.size by cycle_size {
+      had = (passes[start + first].unit, passes[start + second].unit)
+      shares = nearest_shares(cycle_unit, pair_rooms, had)
+      aims[start + first] = shares.0
+      aims[start + second] = shares.1
+    }
   }
 
-  List.filled_by(passes.size, i => min(passes[i].unit, limits[i % cycle_size]))
+  aims
+}
+
+// Divides a unit between two windows in proportion to their rooms, to the nearest tick. A tie goes
+// to the first, and neither gets more than it had.
+fn nearest_shares(unit: Ticks, rooms: (Ticks, Ticks), had: (Ticks, Ticks)) -> (Ticks, Ticks) {
+  require unit <= had.0 + had.1
+  claim result.0 + result.1 == unit and result.0 <= had.0 and result.1 <= had.1
+
+  all_room = rooms.0 + rooms.1
+  nearest = (unit * rooms.0 + all_room / 2) / all_room
+  first = nearest.clamp(unit - had.1, had.0)
+  (first, unit - first)
 }
 
 fn Schedule.dim_staggered(self, unit: Ticks) -> Schedule? {

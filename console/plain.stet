@@ -64,7 +64,7 @@ pub fn Schedule.new(take wheel: Wheel, load_ticks: Ticks) -> Schedule fails NoTi
     }
 
     if unit > 0 {
-      passes = share_out(rooms, load_ticks, depth, unit, aims: [])
+      passes = share_out(rooms, load_ticks, depth, unit, rounding: :down)
       proof plain_passes_have_weights(passes, depth)
       prove every size in 1..wheel.windows.size + 1 {
         if wheel.repeats_after(size) { has_equal_turns(passes, size, unit) }
@@ -128,19 +128,24 @@ fn tightest_color(rooms: [Room]) -> Color {
   tightest
 }
 
+// Which way a share goes when it falls between two ticks. `toward` has a unit for each window.
+type Rounding = down | toward([Ticks])
+
 // Divides each color's unit among its windows, in proportion to what each has time for. Filling the
 // first windows instead would bunch the light together, and waste a fast wheel.
-// Each share is rounded toward its window's unit in `aims`, or down if that's empty.
 fn share_out(
   rooms: [Room],
   load_ticks: Ticks,
   depth: Depth,
   unit: Ticks,
-  aims: [Ticks],
+  rounding: Rounding,
 ) -> List<Pass> {
   proved require every room in rooms { is_usable(room, load_ticks, depth) }
   proved require every color: Color { 1 <= unit <= total_room(rooms, color) }
-  proved require aims.size <= rooms.size, every i, aim in aims { aim <= rooms[i].unit }
+  proved require if rounding is :toward(aims) {
+    aims.size == rooms.size and every i, aim in aims { aim <= rooms[i].unit }
+  }
+
   claim result.size == rooms.size
   claim every i, pass in result { pass.window == rooms[i].window }
   claim every pass in result { is_on_time(pass, load_ticks) and is_binary(pass, depth) }
@@ -163,8 +168,12 @@ fn share_out(
 
     channel = Int(room.window.color)
     due = unit * room.unit + carry[channel]
-    aim = aims.get(done) else 0
-    share = aim.clamp(due.floor_div(all_room[channel]), due.ceil_div(all_room[channel]))
+    (below, above) = (due.floor_div(all_room[channel]), due.ceil_div(all_room[channel]))
+    share = match rounding {
+      :down => below
+      :toward(aims) => aims[done].clamp(below, above)
+    }
+
     prove share <= room.unit  // The carry never makes a share too long for its window.
     passes.push(lay_out(room.window, load_ticks, depth, share))
     carry[channel] = due - share * all_room[channel]

@@ -48,11 +48,11 @@ test "the tightest color sets the unit, and the others share it among their wind
 test "a shorter unit is shared among the windows that had the light before" {
   wheel = Wheel.new([segment(:red, 765), segment(:blue, 765)] + [segment(:green, 255)].repeat(5))
   rooms = measure(wheel.windows, 0, 8)
-  before = share_out(rooms, 0, 8, 3, aims: [])
+  before = share_out(rooms, 0, 8, 3, rounding: :down)
   expect before[2..].map(pass => pass.unit) == [0, 1, 0, 1, 1]
-  expect share_out(rooms, 0, 8, 2, before.map(pass => pass.unit))[2..].map(pass => pass.unit)
-    == [0, 1, 0, 1, 0]
-  expect share_out(rooms, 0, 8, 2, aims: [])[2..].map(pass => pass.unit) == [0, 0, 1, 0, 1]
+  had = before.map(pass => pass.unit)
+  expect share_out(rooms, 0, 8, 2, :toward(had))[2..].map(pass => pass.unit) == [0, 1, 0, 1, 0]
+  expect share_out(rooms, 0, 8, 2, rounding: :down)[2..].map(pass => pass.unit) == [0, 0, 1, 0, 1]
 }
 
 test "every turn gives the same light" (more: List<(Color, u16)>, ticks: u16, turns: Turns) {
