@@ -22,9 +22,25 @@ pub fn Schedule.dimmed(self, percent: Int) -> Schedule fails DimError {
   claim succeeds == (percent == 100 or (is_in_range and @can_dim_to(@unit * percent / 100)))
   claim if fails :out_of_range(given) { given == percent and not is_in_range }
   claim if fails :too_low(given) { given == percent and is_in_range }
-  claim if succeeds { result.has_source_of(self) }
   claim if succeeds {
-    if percent == 100 { identical(result, self) } else { result.is_prompt_and_even() }
+    result.has_wheel_load_and_depth_of(self) and result.has_original_of(self)
+  }
+
+  claim if succeeds and percent == 100 { identical(result, self) }
+
+  // What `Schedule.new` or `Schedule.staggered` claims about where the light goes is still so.
+  claim if succeeds and percent != 100 { result.has_prompt_flashes() }
+  claim if succeeds and percent != 100 {
+    turns_are_fair(result.passes, @wheel, @depth, result.unit)
+  }
+
+  claim if succeeds and percent != 100 {
+    if @is_staggered {
+      lights_all_of(result.passes, @plain_passes())
+    } else {
+      is_spread_evenly(result.passes, measure(@wheel.windows, @load_ticks, @depth), result.unit)
+        and turns_are_equal(result.passes, @wheel, result.unit)
+    }
   }
 
   // No level gets more light than was asked for, and one more step of the unit would be too much.
@@ -51,8 +67,12 @@ fn Schedule.dim_plain(self, longest: Ticks) -> Schedule? {
   claim (result is not none) == @can_dim_to(longest)
   claim if result is some(dimmer) {
     longest - @cycles() < dimmer.unit <= longest
-      and dimmer.has_source_of(self)
-      and dimmer.is_prompt_and_even()
+      and dimmer.has_wheel_load_and_depth_of(self)
+      and dimmer.has_original_of(self)
+      and dimmer.has_prompt_flashes()
+      and turns_are_fair(dimmer.passes, @wheel, @depth, dimmer.unit)
+      and is_spread_evenly(dimmer.passes, measure(@wheel.windows, @load_ticks, @depth), dimmer.unit)
+      and turns_are_equal(dimmer.passes, @wheel, dimmer.unit)
   }
 
   cycle_size = @wheel.cycle_size()
@@ -75,10 +95,10 @@ fn Schedule.dim_plain(self, longest: Ticks) -> Schedule? {
   passes = share_out(rooms, @load_ticks, @depth, unit, :toward(aims))
   proof plain_passes_have_weights(passes, @depth)
   proof rooms_repeat(@wheel, rooms, @load_ticks, @depth, cycle_size)
-  proof turns_are_equal(passes, rooms, cycle_size, unit, longest / cycles)
+  proof even_spread_makes_equal_turns(passes, rooms, cycle_size, unit, longest / cycles)
 
   dimmer = Schedule { ..self, unit, passes }
-  proof all_turns_are_equal(dimmer, cycle_size)
+  proof equal_cycles_make_equal_turns(dimmer, cycle_size)
   proof equal_turns_are_fair(dimmer)
   dimmer
 }
@@ -126,7 +146,12 @@ fn Schedule.dim_staggered(self, unit: Ticks) -> Schedule? {
   proved require @is_staggered
   claim (result is not none) == @can_dim_to(unit)
   claim if result is some(dimmer) {
-    dimmer.unit == unit and dimmer.has_source_of(self) and dimmer.is_prompt_and_even()
+    dimmer.unit == unit
+      and dimmer.has_wheel_load_and_depth_of(self)
+      and dimmer.has_original_of(self)
+      and dimmer.has_prompt_flashes()
+      and turns_are_fair(dimmer.passes, @wheel, @depth, unit)
+      and lights_all_of(dimmer.passes, @plain_passes())
   }
 
   plain = @plain_passes()
@@ -175,28 +200,16 @@ spec fn can_light(lit: [Int], depth: Depth, top_ticks: Int) -> Bool {
     and every other in lit { top_ticks >= lit.sum(count => max(count, other - 1)) }
 }
 
-// Whether the two are alike in everything that dimming leaves alone.
+// Whether the two could be dimmings of one schedule. Callers' own claims may use this name.
 pub spec fn Schedule.has_source_of(self, other: Schedule) -> Bool {
-  identical(@wheel, other.wheel)
-    and @load_ticks == other.load_ticks
-    and @depth == other.depth
-    and @is_staggered == other.is_staggered
-    and identical(@original, other.original)
+  @has_wheel_load_and_depth_of(other) and @has_original_of(other)
 }
 
-// What `Schedule.new` or `Schedule.staggered` claims about where the light goes.
-spec fn Schedule.is_prompt_and_even(self) -> Bool {
-  is_spread = if @is_staggered {
-    lights_all_of(@passes, @plain_passes())
-  } else {
-    is_spread_evenly(@passes, measure(@wheel.windows, @load_ticks, @depth), @unit)
-  }
+spec fn Schedule.has_wheel_load_and_depth_of(self, other: Schedule) -> Bool {
+  identical(@wheel, other.wheel) and @load_ticks == other.load_ticks and @depth == other.depth
+}
 
-  is_spread
-    and (every pass in @passes { is_prompt(pass, @load_ticks) })
-    and every size in 1..@wheel.windows.size + 1 {
-      if @wheel.repeats_after(size) {
-        @has_fair_turns(size) and (@is_staggered or has_equal_turns(@passes, size, @unit))
-      }
-    }
+// Whether both are plain, or both are staggered and were cut from the same draft.
+spec fn Schedule.has_original_of(self, other: Schedule) -> Bool {
+  @is_staggered == other.is_staggered and identical(@original, other.original)
 }

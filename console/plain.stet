@@ -29,21 +29,14 @@ pub fn Schedule.new(take wheel: Wheel, load_ticks: Ticks) -> Schedule fails NoTi
     }
   }
 
-  claim if succeeds {
-    every pass in result.passes { is_prompt(pass, load_ticks) }
-  }
+  claim if succeeds { result.has_prompt_flashes() }
 
   // No color's light bunches in a part of the frame.
   claim if succeeds {
     is_spread_evenly(result.passes, measure(wheel.windows, load_ticks, result.depth), result.unit)
   }
 
-  // Every turn gives the same light, however the wheel's turns are counted.
-  claim if succeeds {
-    every size in 1..wheel.windows.size + 1 {
-      if wheel.repeats_after(size) { has_equal_turns(result.passes, size, result.unit) }
-    }
-  }
+  claim if succeeds { turns_are_equal(result.passes, wheel, result.unit) }
 
   var depth: Depth = level_bits
   loop {
@@ -71,7 +64,7 @@ pub fn Schedule.new(take wheel: Wheel, load_ticks: Ticks) -> Schedule fails NoTi
       } by {
         rooms_repeat(wheel, rooms, load_ticks, depth, size)
         room_of_turns(rooms, size, color, rooms.size / size)
-        turns_are_equal(passes, rooms, size, unit, total_room(rooms[..size], color))
+        even_spread_makes_equal_turns(passes, rooms, size, unit, total_room(rooms[..size], color))
       }
 
       return Schedule {
@@ -202,6 +195,13 @@ spec fn is_spread_evenly(passes: [Pass], rooms: [Room], unit: Int) -> Bool {
       shown = total_unit(passes[..count], color)
       (shown * all_room - unit * total_room(rooms[..count], color)).abs() < all_room
     }
+  }
+}
+
+// Whether every turn gives the same light, however the wheel's turns are counted.
+spec fn turns_are_equal(passes: [Pass], wheel: Wheel, unit: Int) -> Bool {
+  every size in 1..wheel.windows.size + 1 {
+    if wheel.repeats_after(size) { has_equal_turns(passes, size, unit) }
   }
 }
 

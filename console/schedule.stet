@@ -64,6 +64,11 @@ pub spec fn Schedule.is_plain(self) -> Bool {
     and every color: Color { total_unit(@passes, color) == @unit }
 }
 
+// Whether every flash starts as soon as it can.
+spec fn Schedule.has_prompt_flashes(self) -> Bool {
+  every pass in @passes { is_prompt(pass, @load_ticks) }
+}
+
 pub spec fn total_unit(passes: [Pass], color: Color) -> Int {
   passes.sum(pass => if pass.window.color == color { pass.unit } else { 0 })
 }

@@ -12,9 +12,7 @@ pub fn Schedule.staggered(take wheel: Wheel, load_ticks: Ticks) -> Schedule fail
     identical(result.wheel, wheel) and result.load_ticks == load_ticks
   }
 
-  claim if succeeds {
-    every pass in result.passes { is_prompt(pass, load_ticks) }
-  }
+  claim if succeeds { result.has_prompt_flashes() }
 
   // No plain schedule has more planes, or as many and a longer unit.
   claim every other: Schedule {

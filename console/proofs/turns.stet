@@ -122,7 +122,13 @@ proof fn room_of_turns(rooms: [Room], size: Int, color: Color, turns: Int) {
 }
 
 // If the unit divides evenly among the turns, `share_out` has nothing to carry at the end of one.
-proof fn turns_are_equal(passes: [Pass], rooms: [Room], size: Int, unit: Int, turn_unit: Int) {
+proof fn even_spread_makes_equal_turns(
+  passes: [Pass],
+  rooms: [Room],
+  size: Int,
+  unit: Int,
+  turn_unit: Int,
+) {
   require repeat_after(rooms, size),
     size <= rooms.size,
     passes.size == rooms.size,
@@ -151,7 +157,7 @@ proof fn turns_are_equal(passes: [Pass], rooms: [Room], size: Int, unit: Int, tu
   }
 }
 
-proof fn all_turns_are_equal(schedule: Schedule, cycle_size: RepeatSize) {
+proof fn equal_cycles_make_equal_turns(schedule: Schedule, cycle_size: RepeatSize) {
   spec wheel = schedule.wheel
 
   require wheel.has_cycles_of(cycle_size)
@@ -225,9 +231,7 @@ proof fn equal_turns_are_fair(schedule: Schedule) {
   spec wheel = schedule.wheel
 
   require schedule.is_plain()
-  require every size in 1..wheel.windows.size + 1 {
-    if wheel.repeats_after(size) { has_equal_turns(schedule.passes, size, schedule.unit) }
-  }
+  require turns_are_equal(schedule.passes, wheel, schedule.unit)
 
   claim turns_are_fair(schedule.passes, wheel, schedule.depth, schedule.unit)
 
