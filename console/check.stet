@@ -87,9 +87,12 @@ fn check_rounds(passes: [Pass], round_size: RepeatSize, bit: Bit, ticks: Int) ->
 
 // Returns how long the passes show a plane in each color, or none if the colors differ.
 fn gray_ticks(passes: [Pass], bit: Bit) -> Int? {
-  claim every ticks: Int {
-    (result == ticks) == every color: Color { plane_ticks(passes, color, bit) == ticks }
-  }
+  [red, green, blue] = ticks_by_color(passes, bit)
+  if red == green == blue { red } else { none }
+}
+
+fn ticks_by_color(passes: [Pass], bit: Bit) -> [Int; 3] {
+  claim every color: Color { result[Int(color)] == plane_ticks(passes, color, bit) }
 
   var shown = [0; 3]
   for pass in passes {
@@ -97,7 +100,7 @@ fn gray_ticks(passes: [Pass], bit: Bit) -> Int? {
     shown[Int(pass.window.color)] += lit
   }
 
-  if shown == [shown[0]; 3] { shown[0] } else { none }
+  shown
 }
 
 // Whether every segment that has a flash in `plain` has one in `passes`.
