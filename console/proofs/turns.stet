@@ -65,7 +65,6 @@ proof fn runs_of_cycles_are_fair(
       }
     }
   } by {
-    prove start % cycle_size == 0 and (start + size) % cycle_size == 0
     turn_is_fair(passes, start, size, bit, unit * weight(depth, bit))
   }
 }
