@@ -18,6 +18,7 @@ None.
 11. On a staggered schedule, the top two planes (or the only one) are in every round, each for the same time to within a tick, and likewise in every turn. No segment that the undimmed plain schedule lights goes dark.
 12. Dimming never costs a plane or gives more light than was asked for, and it gives as much as the other rules allow.
 13. A dimmed staggered schedule's flashes depend only on the original and the unit that was reached.
+14. An importer can prove the package's claims that it relies on, and be released, with nothing cached and no proof steps for them. That's so whether or not it staggers or dims.
 
 ## Other rules
 **Flashes**
