@@ -7,9 +7,10 @@ spec fn Wheel.segment_at(self, place: Int) -> Segment {
   segment_of(@windows[place % @windows.size])
 }
 
-// Whether the wheel looks the same after `step` more segments have passed.
+// Whether the wheel looks the same after `step` more segments have passed. `is_same_at` takes this
+// on into later frames, since `every place: Int` would stop at 64 bits, and a lemma's sums don't.
 spec fn Wheel.is_same_after(self, step: Int) -> Bool {
-  every place: Int { place < 0 or @segment_at(place + step) == @segment_at(place) }
+  step >= 0 and every place in 0..@windows.size { @segment_at(place + step) == @segment_at(place) }
 }
 
 pub proof fn turns_are_made_of_cycles(wheel: Wheel, cycle_size: Int, size: Int) {
@@ -26,10 +27,9 @@ proof fn repeats_forever(wheel: Wheel, size: Int) {
   require wheel.repeats_after(size)
   claim wheel.is_same_after(size)
 
-  prove every place: Int {
-    place < 0 or wheel.segment_at(place + size) == wheel.segment_at(place)
-  } by {
-    if place >= 0 { is_as_in_first_turn(wheel, size, place % wheel.windows.size) }
+  count = wheel.windows.size
+  prove every place in 0..count { wheel.segment_at(place + size) == wheel.segment_at(place) } by {
+    is_as_in_first_turn(wheel, size, place)
   }
 }
 
@@ -68,7 +68,22 @@ proof fn remainder_is_a_step(wheel: Wheel, long: Int, short: Int) {
   claim wheel.is_same_after(long % short)
 
   if long >= short {
-    prove wheel.is_same_after(long - short)  // That's a long step forward and a short one back.
+    // That's a long step forward and a short one back.
+    prove every place in 0..wheel.windows.size {
+      wheel.segment_at(place + long - short) == wheel.segment_at(place)
+    } by {
+      is_same_at(wheel, short, place + long - short)
+    }
+
     remainder_is_a_step(wheel, long - short, short)
   }
+}
+
+proof fn is_same_at(wheel: Wheel, step: Int, place: Int) {
+  require wheel.is_same_after(step), place >= 0
+  claim wheel.segment_at(place + step) == wheel.segment_at(place)
+
+  count = wheel.windows.size
+  prove (place % count + step) % count == (place + step) % count
+  prove wheel.segment_at(place % count + step) == wheel.segment_at(place % count)
 }
