@@ -53,10 +53,13 @@ proof fn step_is_multiple(wheel: Wheel, cycle_size: Int, step: Int) {
     remainder_is_a_step(wheel, step, cycle_size)
     step_is_multiple(wheel, cycle_size, step % cycle_size)
   } else if step > 0 {
-    // A shorter step would have to divide the frame, and then it would be a shorter cycle.
     prove wheel.is_same_after(count)
+
+    // A shorter step would have to divide the frame, since what it leaves over is shorter still.
     remainder_is_a_step(wheel, count, step)
     step_is_multiple(wheel, cycle_size, count % step)
+
+    // But then it would be a shorter cycle.
     prove every i in step..count { wheel.segment_at(i) == wheel.segment_at(i - step) }
     prove wheel.repeats_after(step)
   }
